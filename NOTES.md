@@ -1,0 +1,20 @@
+# Notes
+
+## Open questions
+- **Is a message damaged if it has whole bytes left over after the layout ends?** The spec only
+  speaks of messages that end early, and some transmitters pad to a fixed size. So it decodes, and
+  its heading says how many bytes weren't read.
+- **Is a path "possible" if its conditions contradict each other?** Every way through the branches
+  counts as possible. So a count that's read under `if mode == 1` can't be used under a second
+  `if mode == 1`.
+
+## Rules that must always hold
+1. A layout is rejected before any decoding, with the line named, if a length or a condition uses a
+   field that isn't read on every path to it. No other layout is rejected for that reason.
+2. A length or a condition only ever sees a value from this message, and from this round of a group.
+3. A field's stored integer is exactly its bits, wherever they fall in the bytes, and a signed field
+   is negative exactly when its first bit is set.
+4. A measurement is exactly the stored integer times the scale, plus the offset. Nothing is rounded.
+5. A message that ends early is reported as damaged, and none of its readings are printed.
+6. A damaged message never stops the others from decoding, or changes their readings.
+7. No count in a message, however large, can make the command hang.
