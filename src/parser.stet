@@ -1,0 +1,87 @@
+// Parses a layout's text, and stops at the first mistake. README.md describes the language.
+import ./number { Number }
+import ./stored { Encoding, Width }
+import ./syntax { Field, Item, Name }
+import ./tokens { Problem, Tokens }
+
+const keywords: List<Text> = ["spare"]
+
+pub fn parse(source: [u8]) -> List<Item> {
+  var input = tokens.tokenize(source), items = List<Item>()
+  input.skip_line_ends()
+  while input.peek().kind is not :file_end {
+    items.push(parse_item(edit input))
+    if input.peek().kind is not :line_end { fail input.expected("the end of the line") }
+    input.skip_line_ends()
+  }
+
+  items
+}
+
+fn parse_item(edit input: Tokens) -> Item {
+  if input.eat("spare") { return :spare(parse_width(edit input)) }
+  :field(parse_field(edit input))
+}
+
+fn parse_field(edit input: Tokens) -> Field {
+  name = parse_name(edit input, "a field's name")
+  input.demand(":")
+  encoding = parse_encoding(edit input)
+  width = parse_width(edit input)
+  scale = if input.eat("scale") { parse_signed_number(edit input) } else { Number.of_int(1) }
+  offset = if input.eat("offset") { parse_signed_number(edit input) } else { Number.of_int(0) }
+  unit = if input.eat("unit") { parse_unit(edit input) } else { "" }
+  if input.is_at("scale") or input.is_at("offset") or input.is_at("unit") {
+    fail Problem {
+      line: name.line,
+      message: "scale, offset and unit have to come in that order, and at most once each",
+    }
+  }
+
+  Field { name, encoding, width, scale, offset, unit }
+}
+
+fn parse_name(edit input: Tokens, wanted: Str) -> Name {
+  if input.peek().kind is not :word or keywords.has(input.peek().text) {
+    fail input.expected(wanted)
+  }
+
+  token = input.next()
+  Name { text: token.text, line: token.line }
+}
+
+fn parse_encoding(edit input: Tokens) -> Encoding {
+  if input.eat("unsigned") { return :unsigned }
+  if input.eat("signed") { return :signed }
+  fail input.expected("'unsigned' or 'signed'")
+}
+
+fn parse_width(edit input: Tokens) -> Width {
+  token = input.peek()
+  if token.kind is :number and token.text.to_int() is some(bits) and Width.of(bits) is some(width) {
+    _ = input.next()
+    return width
+  }
+
+  fail input.expected("a width of 1 or more whole bits")
+}
+
+fn parse_number(edit input: Tokens) -> Number {
+  if input.peek().kind is :number and Number.parse(input.peek().text) is some(value) {
+    _ = input.next()
+    return value
+  }
+
+  fail input.expected("a number")
+}
+
+fn parse_signed_number(edit input: Tokens) -> Number {
+  if input.eat("-") { return parse_number(edit input).negated() }
+  _ = input.eat("+")
+  parse_number(edit input)
+}
+
+fn parse_unit(edit input: Tokens) -> Text {
+  if input.peek().kind is not :quoted { fail input.expected("a unit in quotes") }
+  input.next().text
+}
