@@ -3,15 +3,18 @@ import cli
 import io
 import system
 import ./layout { Layout }
+import ./report { Reporter }
 
-// Checks the layout of a buoy's messages.
+// Checks the layout of a buoy's messages, and decodes them into named readings.
 type Command =
-  | check(layout: cli.File)  // check a layout
+  | check(layout: cli.File)                             // check a layout
+  | decode(layout: cli.File, messages: cli.FileOrDash)  // decode hex messages, one on each line
 
 Command is cli.Cli
 
 table Outcome | exit_code: u8 {
   success     | 0
+  damaged     | 1
   io_failed   | 2
   rejected    | 3
 }
@@ -28,12 +31,29 @@ fn load_layout(file: cli.File) -> Layout? {
   }
 }
 
+fn decode_file(checked: Layout, file: cli.FileOrDash) -> Outcome {
+  var reporter = Reporter.new()
+  io.with_stdout(print => {
+    input = io.reader_or_stdin(file.path())
+    input.each_line(line => print(reporter.report_line(checked, line)))
+  })
+
+  if reporter.damaged == 0 { return :success }
+
+  Log.line("buoy: damaged messages: {reporter.damaged} of {reporter.messages}")
+  :damaged
+}
+
 fn run(command: Command) -> Outcome {
   match command {
     :check(layout_file) => {
       if load_layout(layout_file) is none { return :rejected }
       Console.print("the layout is valid")
       :success
+    }
+    :decode(layout_file, messages_file) => {
+      checked = load_layout(layout_file) else return :rejected
+      decode_file(checked, messages_file)
     }
   }
 }

@@ -1,5 +1,5 @@
 // These tests run the real main on a simulated machine.
-import server/scenarios { CommandResult, run_command }
+import server/scenarios { CommandResult, run_command, start_command, write_file }
 
 // Runs a test's commands on a machine that has this layout in the file "layout".
 fn with_layout(source: Str, scene: fn()) {
@@ -30,7 +30,58 @@ test "a missing file or a wrong command exits with 2" with scenarios {
   with_layout("id: unsigned 8\n", () => {
     expect run_command("check x")
       == CommandResult { exit_code: 2, stderr: "buoy: \"x\": no such file or folder\n" }
+    expect run_command("decode layout x")
+      == CommandResult { exit_code: 2, stderr: "buoy: \"x\": no such file or folder\n" }
     expect run_command("").exit_code == 2
     expect run_command("--help").stdout.contains("usage")
+  })
+}
+
+const two_fields = "id: unsigned 4\nsea: signed 12 scale 0.01 unit \"°C\"\n"
+
+test "decode prints named readings, from a file or standard input" with scenarios {
+  messages = "# from the pier\n1FFB\r\n\n 20 7b ee ee # padded"
+  stdout = """
+    message 1 (line 2): ok
+      id = 1
+      sea = -0.05 °C
+    message 2 (line 4): ok, with 2 bytes left unread
+      id = 2
+      sea = 1.23 °C
+
+    """
+  with_layout(two_fields, () => {
+    write_file("messages", messages)
+    expect run_command("decode layout messages") == CommandResult { stdout }
+    expect run_command("decode layout -", input: messages) == CommandResult { stdout }
+    expect run_command("decode layout -", input: "") == CommandResult {}
+  })
+}
+
+test "damaged messages are reported, and the others still decode" with scenarios {
+  stdout = """
+    message 1 (line 1): damaged: it ends early: sea needs 12 bits, with 4 left
+    message 2 (line 2): ok
+      id = 1
+      sea = 0.01 °C
+    message 3 (line 3): damaged: it has an odd number of hex digits
+    message 4 (line 4): damaged: it has a character that isn't a hex digit
+    message 5 (line 5): ok
+      id = 2
+      sea = -20.48 °C
+
+    """
+  with_layout(two_fields, () => {
+    expect run_command("decode layout -", input: "10\n1001\n100\n10é\n2800\n")
+      == CommandResult { exit_code: 1, stdout, stderr: "buoy: damaged messages: 3 of 5\n" }
+  })
+}
+
+test "a reader that goes away ends the tool with 141" with scenarios {
+  with_layout(two_fields, () => {
+    write_file("messages", "1001\n")
+    process = start_command("decode layout messages")
+    process.close_output()
+    expect process.wait_for_exit(1m) == 141
   })
 }

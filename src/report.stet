@@ -1,0 +1,60 @@
+// Turns the lines of a file of messages into the text that's printed for them.
+import codec
+import ./decoder { Damage, Decoded }
+import ./layout { Layout }
+
+// Only counts are kept from one message to the next, so a damaged one can't affect the others.
+pub type Reporter { lines: Int = 0, pub readonly messages: Int = 0, pub readonly damaged: Int = 0 }
+
+type BadHex = not_a_digit | half_a_byte
+
+pub fn Reporter.new() -> Reporter { Reporter {} }
+
+// Returns what to print for the file's next line, which is nothing for a blank line or a comment.
+pub fn Reporter.report_line(edit self, layout: Layout, line: [u8]) -> Text {
+  @lines += 1
+  digits = line.cut('#').0.filter(byte => byte is not ' ' | '\t')
+  if digits.is_empty() { return "" }
+
+  @messages += 1
+  heading = "message {@messages} (line {@lines})"
+  decoded = decoder.decode(layout, parse_hex(digits)) catch failure {
+    @damaged += 1
+    reason = match failure {
+      BadHex(:not_a_digit) => "it has a character that isn't a hex digit"
+      BadHex(:half_a_byte) => "it has an odd number of hex digits"
+      Damage(damage) => describe_damage(damage)
+    }
+
+    return "{heading}: damaged: {reason}\n"
+  }
+
+  "{heading}: {describe_readings(decoded)}"
+}
+
+fn parse_hex(digits: [u8]) -> List<u8> {
+  if digits.any(digit => digit.to_digit(16) is none) { fail BadHex.not_a_digit }
+  codec.from_hex(digits) else fail BadHex.half_a_byte
+}
+
+fn describe_readings(decoded: Decoded) -> Text {
+  var text = "ok"
+  if decoded.unread_bytes > 0 {
+    text.add(", with {decoded.unread_bytes.with_noun("byte", "bytes")} left unread")
+  }
+
+  text.add("\n")
+  for reading in decoded.readings {
+    text.add("  {reading.name} = {reading.value}")
+    if not reading.unit.is_empty() { text.add(" {reading.unit}") }
+    text.add("\n")
+  }
+
+  text
+}
+
+fn describe_damage(damage: Damage) -> Text {
+  match damage {
+    :ends_early(name, needed_bits, remaining_bits) => "it ends early: {name} needs {needed_bits.with_noun("bit", "bits")}, with {remaining_bits} left"
+  }
+}
