@@ -39,6 +39,30 @@ pub fn Number.plus(self, other: Number) -> Number {
   Number { units: @units_at(places).add(other.units_at(places)), places }
 }
 
+pub fn Number.minus(self, other: Number) -> Number { @plus(other.negated()) }
+
+pub fn Number.times(self, other: Number) -> Number {
+  Number { units: @units.mul(other.units), places: @places + other.places }
+}
+
+// The quotient is whole, and rounded down. So the remainder has the divisor's sign.
+pub data Division { quotient: Number, remainder: Number }
+
+// Returns none if the divisor is zero.
+pub fn Number.divided_by(self, divisor: Number) -> Division? {
+  places = max(@places, divisor.places)
+  division = try @units_at(places).div_rem_floor(divisor.units_at(places))
+  Division {
+    quotient: Number { units: division.quotient },
+    remainder: Number { units: division.remainder, places },
+  }
+}
+
+// Returns -1, 0 or 1. Unlike `==`, it finds 1.0 and 1 equal.
+pub fn Number.compare(self, other: Number) -> Int { @minus(other).units.sign() }
+
+pub fn Number.is_zero(self) -> Bool { @units.is_zero() }
+
 // Turns a stored integer into a measurement.
 pub fn measure(stored: Integer, scale: Number, offset: Number) -> Number {
   claim result.places == max(scale.places, offset.places)

@@ -1,10 +1,11 @@
 // Parses a layout's text, and stops at the first mistake. README.md describes the language.
 import ./number { Number }
 import ./stored { Encoding, Width }
-import ./syntax { Field, Item, Name }
+import ./syntax { Expression, Field, Item, Name, Operator }
 import ./tokens { Problem, Tokens }
 
-const keywords: List<Text> = ["spare"]
+const keywords: List<Text> = ["spare", "and", "or", "not", "div", "mod"]
+const comparison_precedence = Operator.equal.precedence
 
 pub fn parse(source: [u8]) -> List<Item> {
   var input = tokens.tokenize(source), items = List<Item>()
@@ -84,4 +85,44 @@ fn parse_signed_number(edit input: Tokens) -> Number {
 fn parse_unit(edit input: Tokens) -> Text {
   if input.peek().kind is not :quoted { fail input.expected("a unit in quotes") }
   input.next().text
+}
+
+// Stops before the first operator whose precedence is below `min_precedence`.
+pub fn parse_expression(edit input: Tokens, min_precedence: Int = 0) -> Expression {
+  var left = parse_operand(edit input, min_precedence)
+  while next_operator(input) is some(operator) and operator.precedence >= min_precedence {
+    line = input.next().line
+    left = :operation(operator, left, parse_expression(edit input, operator.precedence + 1))
+    if is_comparison(operator) and next_operator(input) is some(next) and is_comparison(next) {
+      fail Problem { line, message: "comparisons can't be chained, so join them with 'and'" }
+    }
+  }
+
+  left
+}
+
+fn next_operator(input: Tokens) -> Operator? {
+  Operator.all.first_where(operator => input.is_at(operator.symbol))
+}
+
+fn is_comparison(operator: Operator) -> Bool { operator.precedence == comparison_precedence }
+
+fn parse_operand(edit input: Tokens, min_precedence: Int) -> Expression {
+  zero = Expression.constant(Number.of_int(0))
+  if min_precedence <= comparison_precedence and input.eat("not") {
+    return :operation(:equal, parse_expression(edit input, comparison_precedence), zero)
+  }
+
+  if input.eat("-") {
+    return :operation(:minus, zero, parse_operand(edit input, Operator.times.precedence))
+  }
+
+  if input.eat("(") {
+    inner = parse_expression(edit input)
+    input.demand(")")
+    return inner
+  }
+
+  if input.peek().kind is :number { return :constant(parse_number(edit input)) }
+  :field(parse_name(edit input, "a number or a field's name"))
 }

@@ -17,3 +17,23 @@ pub data Field {
   offset: Number,
   unit: Text,  // empty if there's none
 }
+
+// `-x` is kept as `0 - x`, and `not x` as `x == 0`.
+pub type Expression = constant(Number) | field(Name) | operation(Operator, Expression, Expression)
+
+// An operator with a higher precedence binds more tightly.
+pub table Operator | symbol: Str | precedence: Int {
+  either           | "or"        | 1
+  both             | "and"       | 2
+  equal            | "=="        | 3
+  unequal          | "!="        | 3
+  less             | "<"         | 3
+  at_most          | "<="        | 3
+  greater          | ">"         | 3
+  at_least         | ">="        | 3
+  plus             | "+"         | 4
+  minus            | "-"         | 4
+  times            | "*"         | 5
+  quotient         | "div"       | 5
+  remainder        | "mod"       | 5
+}

@@ -11,6 +11,9 @@ pub data Token { kind: Kind, text: Text, line: Int }
 
 pub type Tokens { tokens: List<Token>, position: Size = 0 } where position < tokens.size
 
+// An expression stays on one line, so this keeps the functions that walk it within the stack.
+const max_tokens_per_line = 1000
+
 const blanks = ascii_set(" \t")
 const word_bytes = ascii_set_where(byte => byte.is_letter() or byte.is_digit() or byte == '_')
 
@@ -26,8 +29,13 @@ pub fn tokenize(source: [u8]) -> Tokens {
     line += 1
     text = bytes.trim_end().utf8() else fail Problem { line, message: "this line isn't UTF-8" }
     var scanner = scan.new(text)
+    tokens_before = tokens.size
     scanner.skip_while(blanks)
     while scanner.peek() is some(first) and first != '#' {
+      if tokens.size - tokens_before == max_tokens_per_line {
+        fail Problem { line, message: "this line has over {max_tokens_per_line} words and symbols" }
+      }
+
       tokens.push(scan_token(edit scanner, first, line))
       scanner.skip_while(blanks)
     }
