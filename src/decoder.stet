@@ -1,44 +1,93 @@
 // Decodes one message into its readings.
+import ./evaluate { Binding, binds }
 import ./layout { Layout }
 import ./number { Number }
+import ./paths { always_reads, item_always_reads, item_needs, may_be_unread }
 import ./stored
-import ./syntax { Field, Item }
+import ./syntax { Expression, Field, Item, Name }
 
 pub data Reading { name: Text, value: Number, unit: Text }
 
 // The bits that fill up the last byte don't count as unread.
 pub data Decoded { readings: List<Reading>, unread_bytes: Int }
 
-pub type Damage = | ends_early(name: Text, needed_bits: Int, remaining_bits: Int)
+pub type Damage =
+  | ends_early(name: Text, needed_bits: Int, remaining_bits: Int)
+  | division_by_zero(line: Int)
 
 type Decoder { message: [u8], position: Size = 0, readings: List<Reading> = [] }
   where position <= 8 * message.size
 
 pub fn decode(layout: Layout, message: [u8]) -> Decoded {
-  var decoder = Decoder { message }
-  decoder.read_block(layout.items)
+  var decoder = Decoder { message }, scope = List<Binding>()
+  decoder.read_block(layout.items, edit scope)
   unread_bytes = decoder.remaining_bits() / 8
   Decoded { readings: take decoder.readings, unread_bytes }
 }
 
 fn Decoder.remaining_bits(self) -> Int { 8 * @message.size - @position }
 
-fn Decoder.read_block(edit self, items: [Item]) {
-  for item in items {
-    match item {
-      :field(field) => @read_field(field)
-      :spare(width) => @skip(width)
+// `scope` holds the fields that expressions can see, and gains those that the items read.
+fn Decoder.read_block(edit self, items: [Item], edit scope: List<Binding>) {
+  proved require every use: Name {
+    if may_be_unread(items, use) { binds(scope, use.text) }
+  }
+
+  claim if succeeds { (old scope).is_prefix_of(scope) }
+  claim if succeeds {
+    every name: Text {
+      if always_reads(items, name) { binds(scope, name) }
+    }
+  }
+
+  for at, item in items {
+    invariant (old scope).is_prefix_of(scope)
+    invariant every name: Text {
+      if always_reads(items[..at], name) { binds(scope, name) }
+    }
+
+    @read_item(item, edit scope)
+  }
+}
+
+fn Decoder.read_item(edit self, item: Item, edit scope: List<Binding>) {
+  proved require every use: Name {
+    if item_needs(item, use) { binds(scope, use.text) }
+  }
+
+  claim if succeeds { (old scope).is_prefix_of(scope) }
+  claim if succeeds {
+    every name: Text {
+      if item_always_reads(item, name) { binds(scope, name) }
+    }
+  }
+
+  match item {
+    :field(field) => scope.push(Binding { name: field.name.text, value: @read_field(field) })
+    :spare(width) => @skip(width)
+    :choice(choice) => {
+      holds = not value_of(choice.condition, choice.line, scope).is_zero()
+      @read_block(if holds { choice.then[..] } else { choice.otherwise[..] }, edit scope)
     }
   }
 }
 
-fn Decoder.read_field(edit self, field: Field) {
+fn value_of(expression: Expression, line: Int, scope: [Binding]) -> Number {
+  proved require every use: Name {
+    if evaluate.mentions(expression, use) { binds(scope, use.text) }
+  }
+
+  evaluate.evaluate(expression, scope) catch _ { fail Damage.division_by_zero(line) }
+}
+
+fn Decoder.read_field(edit self, field: Field) -> Number {
   name = field.name.text
   integer = stored.read_integer(@message, @position, field.width, field.encoding)
     else fail Damage.ends_early(name, field.width, @remaining_bits())
   @position += field.width
   value = number.measure(integer, field.scale, field.offset)
   @readings.push(Reading { name, value, unit: field.unit })
+  value
 }
 
 fn Decoder.skip(edit self, width: Size) {

@@ -1,27 +1,77 @@
 // Parses a layout's text, and stops at the first mistake. README.md describes the language.
 import ./number { Number }
 import ./stored { Encoding, Width }
-import ./syntax { Expression, Field, Item, Name, Operator }
+import ./syntax { Choice, Expression, Field, Item, Name, Operator }
 import ./tokens { Problem, Tokens }
 
-const keywords: List<Text> = ["spare", "and", "or", "not", "div", "mod"]
+const keywords: List<Text> = ["if", "else", "spare", "and", "or", "not", "div", "mod"]
 const comparison_precedence = Operator.equal.precedence
 
 pub fn parse(source: [u8]) -> List<Item> {
-  var input = tokens.tokenize(source), items = List<Item>()
+  var input = tokens.tokenize(source)
+  items = parse_items(edit input) catch TooDeep(_) {
+    fail Problem { line: input.peek().line, message: "blocks are nested too deeply" }
+  }
+
+  if input.is_at("}") {
+    fail Problem { line: input.peek().line, message: "this '}' closes nothing" }
+  }
+
+  items
+}
+
+// Stops before a closing brace or the end of the file.
+fn parse_items(edit input: Tokens) -> List<Item> {
+  var items = List<Item>()
   input.skip_line_ends()
-  while input.peek().kind is not :file_end {
+  while input.peek().kind is not :file_end and not input.is_at("}") {
     items.push(parse_item(edit input))
-    if input.peek().kind is not :line_end { fail input.expected("the end of the line") }
+    if input.peek().kind is not :line_end and not input.is_at("}") {
+      fail input.expected("the end of the line")
+    }
+
     input.skip_line_ends()
   }
 
   items
 }
 
+fn parse_block(edit input: Tokens) -> List<Item> {
+  line = input.peek().line
+  input.demand("\{")
+  items = parse_items(edit input)
+  if not input.eat("}") { fail Problem { line, message: "this '\{' is never closed" } }
+  items
+}
+
 fn parse_item(edit input: Tokens) -> Item {
+  max_depth 1000  // This keeps every function that walks the tree within the stack.
+
   if input.eat("spare") { return :spare(parse_width(edit input)) }
+  if input.eat("if") { return :choice(parse_choice(edit input)) }
+  if input.is_at("else") {
+    fail Problem {
+      line: input.peek().line,
+      message: "'else' has to follow the '}' of an 'if', on the same line",
+    }
+  }
+
   :field(parse_field(edit input))
+}
+
+fn parse_choice(edit input: Tokens) -> Choice {
+  line = input.peek().line
+  condition = parse_expression(edit input)
+  then = parse_block(edit input)
+  otherwise: List<Item> = if not input.eat("else") {
+    []
+  } else if input.is_at("if") {
+    [parse_item(edit input)]
+  } else {
+    parse_block(edit input)
+  }
+
+  Choice { line, condition, then, otherwise }
 }
 
 fn parse_field(edit input: Tokens) -> Field {

@@ -34,3 +34,18 @@ test "a width is a whole number of bits" {
   expect mistake("a: signed {width}")
     == "1: expected a width of 1 or more whole bits, but found '{width}'"
 }
+
+test "a mistake in a condition's blocks is named, with its line" {
+  expect mistake("if a \{\n  b: signed 2\n") == "1: this '\{' is never closed"
+  expect mistake("if a \{}\n}") == "2: this '}' closes nothing"
+  expect mistake("if a\n\{}") == "1: expected '\{', but found the end of the line"
+  expect mistake("if a \{}\nelse \{}")
+    == "2: 'else' has to follow the '}' of an 'if', on the same line"
+}
+
+test "blocks nest 1000 deep, and no deeper" {
+  expect mistake("if a \{\n".repeat(1000) + "}\n".repeat(1000)) == "none"
+  expect mistake("if a \{\n".repeat(1001)) == "1001: blocks are nested too deeply"
+  expect mistake("if a \{\n" + "} else if a \{\n".repeat(1000))
+    == "1001: blocks are nested too deeply"
+}

@@ -8,6 +8,7 @@ pub data Name { text: Text, line: Int }
 pub type Item =
   | field(Field)
   | spare(Width)  // bits that are skipped
+  | choice(Choice)
 
 pub data Field {
   name: Name,
@@ -17,6 +18,9 @@ pub data Field {
   offset: Number,
   unit: Text,  // empty if there's none
 }
+
+// An `if`. With no `else`, `otherwise` is empty, and an `else if` is a Choice inside it.
+pub data Choice { line: Int, condition: Expression, then: List<Item>, otherwise: List<Item> }
 
 // `-x` is kept as `0 - x`, and `not x` as `x == 0`.
 pub type Expression = constant(Number) | field(Name) | operation(Operator, Expression, Expression)

@@ -1,0 +1,32 @@
+// Returns the layout's problems, each as "LINE: MESSAGE".
+fn problems(lines: [Str]) -> List<Text> {
+  _ = load(lines.join("\n")) catch rejected {
+    return rejected.problems.map(problem => "{problem.line}: {problem.message}")
+  }
+
+  []
+}
+
+test "a field that's read in one branch can be used there, but not afterward" {
+  expect problems(["a: unsigned 1", `if a {`, "n: unsigned 3", `if n {}`, "}", `if n {}`])
+    == ["6: 'n' isn't read on every path to this line"]
+}
+
+test "a field that's read in one branch can't be used in the other" {
+  expect problems(["a: unsigned 1", `if a { n: unsigned 3 } else {`, `if n {}`, "}"])
+    == ["3: 'n' isn't read on every path to this line"]
+}
+
+test "a field that's read in every branch can be used afterward" {
+  start = ["a: unsigned 2", `if a == 0 { n: unsigned 3 } else if a == 1 { n: signed 5`]
+  expect problems([start[0], start[1], `} else { n: unsigned 7 }`, `if n {}`]) == []
+  expect problems([start[0], start[1], "}", `if n {}`])
+    == ["4: 'n' isn't read on every path to this line"]
+}
+
+test "every offending line is named" {
+  expect problems([`if later {}`, "later: unsigned 1", `if later or typo {}`]) == [
+    "1: 'later' isn't read on every path to this line",
+    "3: 'typo' isn't read on every path to this line",
+  ]
+}
