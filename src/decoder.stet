@@ -4,8 +4,9 @@ import ./layout { Layout }
 import ./number { Number }
 import ./paths { always_reads, item_always_reads, item_needs, may_be_unread }
 import ./stored
-import ./syntax { Expression, Field, Item, Name }
+import ./syntax { Expression, Field, Group, Item, Name }
 
+// Inside groups, the name says which rounds, as in "profile[2].depth". They count from 1.
 pub data Reading { name: Text, value: Number, unit: Text }
 
 // The bits that fill up the last byte don't count as unread.
@@ -13,14 +14,17 @@ pub data Decoded { readings: List<Reading>, unread_bytes: Int }
 
 pub type Damage =
   | ends_early(name: Text, needed_bits: Int, remaining_bits: Int)
+  | bad_length(name: Text, length: Number)
   | division_by_zero(line: Int)
 
 type Decoder { message: [u8], position: Size = 0, readings: List<Reading> = [] }
   where position <= 8 * message.size
 
 pub fn decode(layout: Layout, message: [u8]) -> Decoded {
+  claim terminates
+
   var decoder = Decoder { message }, scope = List<Binding>()
-  decoder.read_block(layout.items, edit scope)
+  decoder.read_block(layout.items, "", edit scope)
   unread_bytes = decoder.remaining_bits() / 8
   Decoded { readings: take decoder.readings, unread_bytes }
 }
@@ -28,11 +32,13 @@ pub fn decode(layout: Layout, message: [u8]) -> Decoded {
 fn Decoder.remaining_bits(self) -> Int { 8 * @message.size - @position }
 
 // `scope` holds the fields that expressions can see, and gains those that the items read.
-fn Decoder.read_block(edit self, items: [Item], edit scope: List<Binding>) {
+// `prefix` goes before each reading's name.
+fn Decoder.read_block(edit self, items: [Item], prefix: Str, edit scope: List<Binding>) {
   proved require every use: Name {
     if may_be_unread(items, use) { binds(scope, use.text) }
   }
 
+  claim @remaining_bits() <= old @remaining_bits()
   claim if succeeds { (old scope).is_prefix_of(scope) }
   claim if succeeds {
     every name: Text {
@@ -46,15 +52,16 @@ fn Decoder.read_block(edit self, items: [Item], edit scope: List<Binding>) {
       if always_reads(items[..at], name) { binds(scope, name) }
     }
 
-    @read_item(item, edit scope)
+    @read_item(item, prefix, edit scope)
   }
 }
 
-fn Decoder.read_item(edit self, item: Item, edit scope: List<Binding>) {
+fn Decoder.read_item(edit self, item: Item, prefix: Str, edit scope: List<Binding>) {
   proved require every use: Name {
     if item_needs(item, use) { binds(scope, use.text) }
   }
 
+  claim @remaining_bits() <= old @remaining_bits()
   claim if succeeds { (old scope).is_prefix_of(scope) }
   claim if succeeds {
     every name: Text {
@@ -63,12 +70,44 @@ fn Decoder.read_item(edit self, item: Item, edit scope: List<Binding>) {
   }
 
   match item {
-    :field(field) => scope.push(Binding { name: field.name.text, value: @read_field(field) })
-    :spare(width) => @skip(width)
+    :field(field) =>
+      scope.push(Binding { name: field.name.text, value: @read_field(field, prefix) })
+    :spare(width) => @skip(width, prefix)
     :choice(choice) => {
       holds = not value_of(choice.condition, choice.line, scope).is_zero()
-      @read_block(if holds { choice.then[..] } else { choice.otherwise[..] }, edit scope)
+      @read_block(if holds { choice.then[..] } else { choice.otherwise[..] }, prefix, edit scope)
     }
+    :group(group) => @read_group(group, prefix, edit scope)
+  }
+}
+
+fn Decoder.read_group(edit self, group: Group, prefix: Str, edit scope: List<Binding>) {
+  proved require every use: Name {
+    if item_needs(:group(group), use) { binds(scope, use.text) }
+  }
+
+  claim @remaining_bits() <= old @remaining_bits()
+  claim if succeeds { scope == old scope }
+
+  name = "{prefix}{group.name.text}"
+  length = value_of(group.length, group.name.line, scope)
+  if not length.is_count() { fail Damage.bad_length(name, length) }
+
+  outer_size = scope.size
+  var round = 1
+  while Number.of_int(round).compare(length) <= 0 {
+    // No round sees the fields of an earlier one.
+    invariant scope == old scope
+    decreases @remaining_bits()
+
+    remaining_before = @remaining_bits()
+    @read_block(group.body, "{name}[{round}].", edit scope)
+    scope.truncate(outer_size)
+
+    // A round that reads no bits has no readings and changes nothing, so the rest would be the
+    // same. Skipping them keeps a huge length from hanging the command.
+    if @remaining_bits() == remaining_before { break }
+    round += 1
   }
 }
 
@@ -80,8 +119,8 @@ fn value_of(expression: Expression, line: Int, scope: [Binding]) -> Number {
   evaluate.evaluate(expression, scope) catch _ { fail Damage.division_by_zero(line) }
 }
 
-fn Decoder.read_field(edit self, field: Field) -> Number {
-  name = field.name.text
+fn Decoder.read_field(edit self, field: Field, prefix: Str) -> Number {
+  name = "{prefix}{field.name.text}"
   integer = stored.read_integer(@message, @position, field.width, field.encoding)
     else fail Damage.ends_early(name, field.width, @remaining_bits())
   @position += field.width
@@ -90,7 +129,10 @@ fn Decoder.read_field(edit self, field: Field) -> Number {
   value
 }
 
-fn Decoder.skip(edit self, width: Size) {
-  if width > @remaining_bits() { fail Damage.ends_early("spare", width, @remaining_bits()) }
+fn Decoder.skip(edit self, width: Size, prefix: Str) {
+  if width > @remaining_bits() {
+    fail Damage.ends_early("{prefix}spare", width, @remaining_bits())
+  }
+
   @position += width
 }

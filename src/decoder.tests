@@ -51,3 +51,37 @@ test "a condition sees the measurement, and not the stored integer" {
 test "a message that makes a condition divide by zero is damaged" {
   expect decoded("n: unsigned 8\nif 1 div n \{}", "00") fails :division_by_zero(2)
 }
+
+test "a group repeats as often as its length says" {
+  source = "n: unsigned 2\nrepeat g[n] \{ x: signed 3 }\nlast: unsigned 5"
+  expect decoded(source, "02") == "n=0 last=1"
+  expect decoded(source, "9c08") == "n=2 g[1].x=3 g[2].x=-4 last=1"
+  expect decoded(source, "dc") fails :ends_early("g[3].x", 3, 0)
+}
+
+test "an inner group takes its length from the same round" {
+  source = "repeat g[2] \{\nn: unsigned 4 offset 1\nrepeat h[n] \{ x: unsigned 4 }\n}"
+  expect decoded(source, "178090") == "g[1].n=2 g[1].h[1].x=7 g[1].h[2].x=8 g[2].n=1 g[2].h[1].x=9"
+}
+
+test "a length comes from whichever branch was taken" {
+  source = """
+    long: unsigned 1
+    if long \{ n: unsigned 7 } else \{ n: unsigned 3 }
+    repeat g[n] \{ x: unsigned 4 }
+    """
+  expect decoded(source, "15") == "long=0 n=1 g[1].x=5"
+  expect decoded(source, "8256") == "long=1 n=2 g[1].x=5 g[2].x=6"
+}
+
+test "a length that's negative or has a fraction is damage" {
+  source = "n: signed 7 scale 0.5\nrepeat g[n] \{ x: unsigned 1 }"
+  expect decoded(source, "05") == "n=1.0 g[1].x=1"
+  expect decoded(source, each("02", "fc")) fails :bad_length("g", _)
+}
+
+test "a huge length ends at once, whether or not its rounds read anything" {
+  source = "on: unsigned 1\nn: unsigned 71\nrepeat g[n] \{ repeat h[n] \{ if on \{ spare 1 } } }"
+  expect decoded(source, "7fffffffffffffffff") == "on=0 n=2361183241434822606847"
+  expect decoded(source, "ffffffffffffffffff00") fails :ends_early("g[1].h[9].spare", 1, 0)
+}

@@ -30,3 +30,19 @@ test "every offending line is named" {
     "3: 'typo' isn't read on every path to this line",
   ]
 }
+
+test "a count that's read in just one branch can't be a length afterward" {
+  expect problems(["a: unsigned 1", `if a { n: unsigned 3 }`, `repeat g[1 + n] { x: signed 4 }`])
+    == ["3: 'n' isn't read on every path to this line"]
+}
+
+test "a group's fields can be used later in the same round, and nowhere else" {
+  expect problems(["a: unsigned 1", `repeat g[a] {`, "n: unsigned 3", `repeat h[n + a] {}`, "}"])
+    == []
+  expect problems([`repeat g[2] {`, `repeat h[n] {}`, "n: unsigned 3", "}"])
+    == ["2: 'n' isn't read on every path to this line"]
+  expect problems([`repeat g[n] {`, "n: unsigned 3", "}"])
+    == ["1: 'n' isn't read on every path to this line"]
+  expect problems([`repeat g[2] { n: unsigned 3 }`, `repeat h[n] {}`])
+    == ["2: 'n' isn't read on every path to this line"]
+}

@@ -85,3 +85,18 @@ test "a reader that goes away ends the tool with 141" with scenarios {
     expect process.wait_for_exit(1m) == 141
   })
 }
+
+test "an impossible length or a division by zero damages just that message" with scenarios {
+  stdout = """
+    message 1 (line 1): damaged: g can't repeat -1 times
+    message 2 (line 2): damaged: it makes line 2 of the layout divide by zero
+    message 3 (line 3): ok
+      n = 1
+      g[1].x = 7
+
+    """
+  with_layout("n: signed 4\nrepeat g[1 div n] \{ x: unsigned 4 }\n", () => {
+    expect run_command("decode layout -", input: "f7\n07\n17\n")
+      == CommandResult { exit_code: 1, stdout, stderr: "buoy: damaged messages: 2 of 3\n" }
+  })
+}

@@ -63,6 +63,13 @@ pub fn Number.compare(self, other: Number) -> Int { @minus(other).units.sign() }
 
 pub fn Number.is_zero(self) -> Bool { @units.is_zero() }
 
+// Whether the number is one of 0, 1, 2 and so on.
+pub fn Number.is_count(self) -> Bool {
+  not @units.negative
+    and @divided_by(Number.of_int(1)) is some(division)
+    and division.remainder.is_zero()
+}
+
 // Turns a stored integer into a measurement.
 pub fn measure(stored: Integer, scale: Number, offset: Number) -> Number {
   claim result.places == max(scale.places, offset.places)

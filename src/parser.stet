@@ -1,10 +1,10 @@
 // Parses a layout's text, and stops at the first mistake. README.md describes the language.
 import ./number { Number }
 import ./stored { Encoding, Width }
-import ./syntax { Choice, Expression, Field, Item, Name, Operator }
+import ./syntax { Choice, Expression, Field, Group, Item, Name, Operator }
 import ./tokens { Problem, Tokens }
 
-const keywords: List<Text> = ["if", "else", "spare", "and", "or", "not", "div", "mod"]
+const keywords: List<Text> = ["if", "else", "repeat", "spare", "and", "or", "not", "div", "mod"]
 const comparison_precedence = Operator.equal.precedence
 
 pub fn parse(source: [u8]) -> List<Item> {
@@ -49,6 +49,7 @@ fn parse_item(edit input: Tokens) -> Item {
 
   if input.eat("spare") { return :spare(parse_width(edit input)) }
   if input.eat("if") { return :choice(parse_choice(edit input)) }
+  if input.eat("repeat") { return :group(parse_group(edit input)) }
   if input.is_at("else") {
     fail Problem {
       line: input.peek().line,
@@ -72,6 +73,14 @@ fn parse_choice(edit input: Tokens) -> Choice {
   }
 
   Choice { line, condition, then, otherwise }
+}
+
+fn parse_group(edit input: Tokens) -> Group {
+  name = parse_name(edit input, "a group's name")
+  input.demand("[")
+  length = parse_expression(edit input)
+  input.demand("]")
+  Group { name, length, body: parse_block(edit input) }
 }
 
 fn parse_field(edit input: Tokens) -> Field {

@@ -49,3 +49,9 @@ test "blocks nest 1000 deep, and no deeper" {
   expect mistake("if a \{\n" + "} else if a \{\n".repeat(1000))
     == "1001: blocks are nested too deeply"
 }
+
+test "a group has a name, and a length in brackets" {
+  expect mistake(`repeat [n] {}`) == "1: expected a group's name, but found '['"
+  expect mistake(`repeat g n {}`) == "1: expected '[', but found 'n'"
+  expect mistake(`repeat g[n {}`) == `1: expected ']', but found '{'`
+}

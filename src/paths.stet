@@ -1,5 +1,5 @@
 // Finds the uses of fields that aren't read on every path to them. Every branch counts as possible,
-// whatever its condition says.
+// whatever its condition says, and any group may have no rounds.
 import ./evaluate { mentions }
 import ./syntax { Expression, Item, Name }
 
@@ -11,7 +11,7 @@ pub spec fn always_reads(items: [Item], name: Str) -> Bool {
 pub spec fn item_always_reads(item: Item, name: Str) -> Bool {
   match item {
     :field(field) => field.name.text == name
-    :spare(_) => false
+    :spare(_) | :group(_) => false
     :choice(choice) => always_reads(choice.then, name) and always_reads(choice.otherwise, name)
   }
 }
@@ -30,6 +30,7 @@ pub spec fn item_needs(item: Item, use: Name) -> Bool {
     :choice(choice) => mentions(choice.condition, use)
       or may_be_unread(choice.then, use)
       or may_be_unread(choice.otherwise, use)
+    :group(group) => mentions(group.length, use) or may_be_unread(group.body, use)
   }
 }
 
@@ -77,6 +78,9 @@ fn summarize_item(item: Item) -> Summary {
         always_read: then.always_read.intersection(otherwise.always_read),
         unread_uses: uses_in(choice.condition).union(then.unread_uses).union(otherwise.unread_uses),
       }
+    }
+    :group(group) => Summary {
+      unread_uses: uses_in(group.length).union(summarize(group.body).unread_uses),
     }
   }
 }

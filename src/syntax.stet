@@ -9,6 +9,7 @@ pub type Item =
   | field(Field)
   | spare(Width)  // bits that are skipped
   | choice(Choice)
+  | group(Group)
 
 pub data Field {
   name: Name,
@@ -21,6 +22,9 @@ pub data Field {
 
 // An `if`. With no `else`, `otherwise` is empty, and an `else if` is a Choice inside it.
 pub data Choice { line: Int, condition: Expression, then: List<Item>, otherwise: List<Item> }
+
+// A `repeat`. Each reading of its body is called a round.
+pub data Group { name: Name, length: Expression, body: List<Item> }
 
 // `-x` is kept as `0 - x`, and `not x` as `x == 0`.
 pub type Expression = constant(Number) | field(Name) | operation(Operator, Expression, Expression)
