@@ -1,4 +1,5 @@
 // A layout that has passed every check. Only this module can make one.
+import ./names
 import ./parser
 import ./paths
 import ./syntax { Item, Name }
@@ -16,8 +17,11 @@ pub fn load(source: [u8]) -> Layout {
     fail Rejected { problems: [Problem { line: 1, message: "the layout is empty" }] }
   }
 
-  problems = unread_problems(items)
-  if not problems.is_empty() { fail Rejected { problems } }
+  problems = unread_problems(items) + names.find_clashes(items)
+  if not problems.is_empty() {
+    fail Rejected { problems: problems.sorted_by(problem => problem.line) }
+  }
+
   Layout { items }
 }
 

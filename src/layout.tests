@@ -46,3 +46,23 @@ test "a group's fields can be used later in the same round, and nowhere else" {
   expect problems([`repeat g[2] { n: unsigned 3 }`, `repeat h[n] {}`])
     == ["2: 'n' isn't read on every path to this line"]
 }
+
+test "a name can't be declared twice on one path" {
+  expect problems(["a: unsigned 1", "a: signed 2"])
+    == ["2: the name 'a' is already taken on line 1"]
+  expect problems(["a: unsigned 1", `if a { b: signed 2 }`, `repeat b[2] {}`])
+    == ["3: the name 'b' is already taken on line 2"]
+  expect problems(["n: unsigned 1", `repeat g[2] {`, `if n { n: signed 2 }`, `repeat h[n] {}`, "}"])
+    == ["3: the name 'n' is already taken on line 1"]
+}
+
+test "a name is free again in another branch, and after its group" {
+  expect problems(["a: unsigned 1", `if a { b: signed 2 } else { repeat b[2] {} }`]) == []
+  expect problems([`repeat x[2] { x: signed 2 }`, `repeat g[2] { y: signed 2 }`, "y: signed 2"])
+    == []
+}
+
+test "problems of both kinds come in the order of their lines" {
+  found = problems(["a: unsigned 1", `if b {}`, "a: unsigned 1", `if b {}`])
+  expect found.map(problem => problem[..1]) == ["2", "3", "4"]
+}
