@@ -39,8 +39,7 @@ fn unread_problems(items: [Item]) -> List<Problem> {
     any use: Name { paths.may_be_unread(items, use) and use.line == problem.line }
   }
 
-  paths.summarize(items).unread_uses.map(use => Problem {
-    line: use.line,
-    message: "'{use.text}' isn't read on every path to this line",
-  })
+  index = names.FieldIndex.of(items)
+  paths.summarize(items).unread_uses
+    .map(use => Problem { line: use.line, message: index.explain_unread(use) })
 }

@@ -9,42 +9,39 @@ fn problems(lines: [Str]) -> List<Text> {
 
 test "a field that's read in one branch can be used there, but not afterward" {
   expect problems(["a: unsigned 1", `if a {`, "n: unsigned 3", `if n {}`, "}", `if n {}`])
-    == ["6: 'n' isn't read on every path to this line"]
+    == ["6: 'n' isn't read on every path to here (see line 3)"]
 }
 
 test "a field that's read in one branch can't be used in the other" {
   expect problems(["a: unsigned 1", `if a { n: unsigned 3 } else {`, `if n {}`, "}"])
-    == ["3: 'n' isn't read on every path to this line"]
+    == ["3: 'n' isn't read on every path to here (see line 2)"]
 }
 
 test "a field that's read in every branch can be used afterward" {
   start = ["a: unsigned 2", `if a == 0 { n: unsigned 3 } else if a == 1 { n: signed 5`]
   expect problems([start[0], start[1], `} else { n: unsigned 7 }`, `if n {}`]) == []
   expect problems([start[0], start[1], "}", `if n {}`])
-    == ["4: 'n' isn't read on every path to this line"]
+    == ["4: 'n' isn't read on every path to here (see line 2)"]
 }
 
 test "every offending line is named" {
-  expect problems([`if later {}`, "later: unsigned 1", `if later or typo {}`]) == [
-    "1: 'later' isn't read on every path to this line",
-    "3: 'typo' isn't read on every path to this line",
-  ]
+  expect problems([`if later {}`, "later: unsigned 1", `if later or typo {}`])
+    == ["1: 'later' isn't read until line 2", "3: no field is named 'typo'"]
 }
 
 test "a count that's read in just one branch can't be a length afterward" {
   expect problems(["a: unsigned 1", `if a { n: unsigned 3 }`, `repeat g[1 + n] { x: signed 4 }`])
-    == ["3: 'n' isn't read on every path to this line"]
+    == ["3: 'n' isn't read on every path to here (see line 2)"]
 }
 
 test "a group's fields can be used later in the same round, and nowhere else" {
   expect problems(["a: unsigned 1", `repeat g[a] {`, "n: unsigned 3", `repeat h[n + a] {}`, "}"])
     == []
   expect problems([`repeat g[2] {`, `repeat h[n] {}`, "n: unsigned 3", "}"])
-    == ["2: 'n' isn't read on every path to this line"]
-  expect problems([`repeat g[n] {`, "n: unsigned 3", "}"])
-    == ["1: 'n' isn't read on every path to this line"]
+    == ["2: 'n' isn't read until line 3"]
+  expect problems([`repeat g[n] {`, "n: unsigned 3", "}"]) == ["1: 'n' isn't read until line 2"]
   expect problems([`repeat g[2] { n: unsigned 3 }`, `repeat h[n] {}`])
-    == ["2: 'n' isn't read on every path to this line"]
+    == ["2: 'n' isn't read on every path to here (see line 1, inside the group 'g')"]
 }
 
 test "a name can't be declared twice on one path" {

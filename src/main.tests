@@ -100,3 +100,21 @@ test "an impossible length or a division by zero damages just that message" with
       == CommandResult { exit_code: 1, stdout, stderr: "buoy: damaged messages: 2 of 3\n" }
   })
 }
+
+test "a count from just one branch gets the layout rejected before any decoding" with scenarios {
+  source = """
+    has_profile: unsigned 1
+    if has_profile \{
+      count: unsigned 3
+    }
+    repeat profile[count] \{
+      depth: unsigned 4
+    }
+    """
+  stderr = "layout:5: 'count' isn't read on every path to here (see line 3)\n"
+  with_layout(source, () => {
+    // This message does take the branch, and would decode.
+    expect run_command("decode layout -", input: "95\n") == CommandResult { exit_code: 3, stderr }
+    expect run_command("check layout") == CommandResult { exit_code: 3, stderr }
+  })
+}

@@ -1,4 +1,4 @@
-// Checks that each name in a layout means one thing.
+// Checks that each name in a layout means one thing, and tells where a name's fields are.
 import ./syntax { Item, Name }
 import ./tokens { Problem }
 
@@ -51,4 +51,39 @@ fn ClashSearch.check_is_free(edit self, name: Name) {
       message: "the name '{name.text}' is already taken on line {line}",
     })
   }
+}
+
+// Where each field is declared, in the order of the lines.
+pub type FieldIndex { places: Map<Text, List<Place>> = Map() }
+
+type Place { line: Int, group: Text? }
+
+pub fn FieldIndex.of(items: [Item]) -> FieldIndex {
+  var index = FieldIndex {}
+  index.add_block(items, none)
+  index
+}
+
+fn FieldIndex.add_block(edit self, items: [Item], group: Str?) {
+  for item in items {
+    match item {
+      :field(field) =>
+        @places.get_or_insert(field.name.text, []).push(Place { line: field.name.line, group })
+      :spare(_) => {}
+      :choice(choice) => {
+        @add_block(choice.then, group)
+        @add_block(choice.otherwise, group)
+      }
+      :group(inner) => @add_block(inner.body, inner.name.text)
+    }
+  }
+}
+
+// Words the problem with a use whose field may not have been read.
+pub fn FieldIndex.explain_unread(self, use: Name) -> Text {
+  places = @places.get(use.text) else return "no field is named '{use.text}'"
+  nearest = places.last_where(place => place.line <= use.line)
+    else return "'{use.text}' isn't read until line {places[0].line}"
+  inside = if nearest.group is some(group) { ", inside the group '{group}'" } else { "" }
+  "'{use.text}' isn't read on every path to here (see line {nearest.line}{inside})"
 }
