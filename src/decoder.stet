@@ -120,6 +120,25 @@ fn value_of(expression: Expression, line: Int, scope: [Binding]) -> Number {
 }
 
 fn Decoder.read_field(edit self, field: Field, prefix: Str) -> Number {
+  claim fails == (field.width > old @remaining_bits())
+  claim if succeeds { @position == old @position + field.width }
+
+  // The one new reading is the field's bits, times its scale, plus its offset.
+  claim if succeeds {
+    @readings.size == old @readings.size + 1 and @readings.last()?.value == result
+  }
+
+  claim if succeeds {
+    result.places == max(field.scale.places, field.offset.places)
+  }
+
+  claim if succeeds {
+    result.units.value()
+      == stored.integer_at(@message, old @position, field.width, field.encoding)
+          * field.scale.shifted(result.places)
+        + field.offset.shifted(result.places)
+  }
+
   name = "{prefix}{field.name.text}"
   integer = stored.read_integer(@message, @position, field.width, field.encoding)
     else fail Damage.ends_early(name, field.width, @remaining_bits())

@@ -42,6 +42,7 @@ pub fn evaluate(expression: Expression, scope: [Binding]) -> Number {
 fn look_up(scope: [Binding], name: Name) -> Number {
   proved require binds(scope, name.text)
   claim never panics
+  claim any binding in scope { binding.name == name.text and binding.value == result }
 
   binding = scope.last_where(binding => binding.name == name.text)
     else panic("the layout's check found that this field is always read")
