@@ -1,0 +1,42 @@
+#!/bin/sh
+# Runs the built program, $PROGRAM, on large files and on layouts at the language's limits.
+set -eu
+
+expect_last_line() {
+  actual=$(tail -n 1 out)
+  [ "$actual" = "$1" ] || { echo "expected '$1', but got '$actual'"; exit 1; }
+}
+
+# Every value of a signed field that straddles three bytes, with a short message after each.
+printf 'spare 4\nx: signed 16\n' > layout
+awk 'BEGIN { for (i = 0; i < 65536; i++) printf "f%04xf\nf%03x\n", i, i % 4096 }' > messages
+awk 'BEGIN {
+  for (i = 0; i < 65536; i++) {
+    n = 2 * i + 1
+    printf "message %d (line %d): ok\n  x = %d\n", n, n, i < 32768 ? i : i - 65536
+    printf "message %d (line %d): damaged: it ends early: x needs 16 bits, with 12 left\n", n + 1, n + 1
+  }
+}' > expected
+code=0
+"$PROGRAM" decode layout - < messages > out 2> err || code=$?
+[ "$code" = 1 ]
+cmp expected out
+[ "$(cat err)" = 'buoy: damaged messages: 65536 of 131072' ]
+
+# One message with 400,000 readings.
+printf 'n: unsigned 32\nrepeat g[n] { x: signed 2 }\n' > layout
+awk 'BEGIN { printf "%08x", 400000; for (i = 0; i < 100000; i++) printf "1e"; print "" }' > messages
+"$PROGRAM" decode layout messages > out
+expect_last_line '  g[400000].x = -2'
+
+# The longest expression, inside the deepest blocks.
+awk 'BEGIN {
+  print "a: unsigned 1"
+  for (i = 0; i < 998; i++) print "if a {"
+  printf "if "
+  for (i = 0; i < 997; i++) printf "-"
+  print "a {\nx: signed 3"
+  for (i = 0; i < 999; i++) print "}"
+}' > layout
+echo d0 | "$PROGRAM" decode layout - > out
+expect_last_line '  x = -3'
