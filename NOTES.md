@@ -18,3 +18,16 @@
 5. A message that ends early is reported as damaged, and none of its readings are printed.
 6. A damaged message never stops the others from decoding, or changes their readings.
 7. No count in a message, however large, can make the command hang.
+
+## Other rules
+- A reading has as many decimal places as its scale or its offset was written with, whichever has
+  more. A scale is a decimal, so one such as 1/60 can only be approximated.
+- A blank line isn't a message, so a message that lost all of its bytes isn't reported.
+- A layout with no items is rejected. So is one that isn't UTF-8.
+- Only the first syntax mistake is reported. If there's none, every other problem is, in line order.
+- `if`, `else`, `repeat`, `spare`, `and`, `or`, `not`, `div` and `mod` can't be names.
+- `and` and `or` stop once the answer is known, and comparisons can't be chained.
+- So that the stack can't overflow, a layout's line may have at most 1,000 words and symbols, and
+  its items may nest at most 1,000 deep. Each `else if` counts as a level.
+- Readings and reports of damage go to standard output, in the order of the messages. A layout's
+  problems and the number of damaged messages go to standard error.

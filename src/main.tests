@@ -118,3 +118,35 @@ test "a count from just one branch gets the layout rejected before any decoding"
     expect run_command("check layout") == CommandResult { exit_code: 3, stderr }
   })
 }
+
+const drifter_layout: [u8] = embed "../examples/drifter.layout"
+const drifter_messages: [u8] = embed "../examples/drifter.hex"
+
+test "the README's example decodes as it shows" with scenarios {
+  stdout = """
+    message 1 (line 2): ok
+      station = 2041
+      latitude = -62.37 deg
+      pressure = 987.2 hPa
+      has_wind = 1
+      wind_speed = 12.25 m/s
+      levels = 2
+      profile[1].depth = 0.5 m
+      profile[1].temperature = -1.72 °C
+      profile[2].depth = 25.0 m
+      profile[2].temperature = 0.35 °C
+    message 2 (line 3): damaged: it ends early: profile[2].depth needs 9 bits, with 6 left
+    message 3 (line 4): ok
+      station = 2042
+      latitude = 48.10 deg
+      pressure = 1013.2 hPa
+      has_wind = 0
+      levels = 0
+
+    """
+  with_layout(drifter_layout.utf8_lossy(), () => {
+    write_file("messages", drifter_messages)
+    expect run_command("decode layout messages")
+      == CommandResult { exit_code: 1, stdout, stderr: "buoy: damaged messages: 1 of 3\n" }
+  })
+}
