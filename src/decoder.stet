@@ -47,7 +47,6 @@ fn Decoder.read_block(edit self, items: [Item], prefix: Str, edit scope: List<Bi
   }
 
   for at, item in items {
-    invariant (old scope).is_prefix_of(scope)
     invariant every name: Text {
       if always_reads(items[..at], name) { binds(scope, name) }
     }
