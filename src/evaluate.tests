@@ -1,4 +1,6 @@
 import ./parser
+import ./paths
+import ./syntax { Choice }
 import ./tokens { Problem }
 
 // Evaluates an expression in which `n` is 6 and `sea` is -1.50.
@@ -8,6 +10,13 @@ fn value_of(source: Str) -> Text {
   expect input.peek().kind == :line_end
   sea = Number { ..Number.of_int(-150), places: 2 }
   scope = [Binding { name: "n", value: Number.of_int(6) }, Binding { name: "sea", value: sea }]
+
+  // As in the real program, an expression is only evaluated once its names have been checked.
+  choice = Choice { line: 1, condition: expression, then: [], otherwise: [] }
+  for use in paths.summarize([:choice(choice)]).unread_uses {
+    if use.text is not "n" | "sea" { fail Problem { line: use.line, message: "no such field" } }
+  }
+
   evaluate(expression, scope).text()
 }
 
