@@ -55,7 +55,10 @@ fn describe_readings(decoded: Decoded) -> Text {
 
 fn describe_damage(damage: Damage) -> Text {
   match damage {
-    :ends_early(name, needed_bits, remaining_bits) => "it ends early: {name} needs {needed_bits.with_noun("bit", "bits")}, with {remaining_bits} left"
+    :ends_early(name, needed_bits, remaining_bits) => {
+      needed = needed_bits.with_noun("bit", "bits")
+      "it ends early: {name} needs {needed}, with {remaining_bits} left"
+    }
     :bad_length(name, length) => "{name} can't repeat {length} times"
     :division_by_zero(line) => "it makes line {line} of the layout divide by zero"
   }
