@@ -1,5 +1,7 @@
 // These tests run the real main on a simulated machine.
+import random
 import server/scenarios { CommandResult, run_command, start_command, write_file }
+import ./made_up { Design }
 
 // Runs a test's commands on a machine that has this layout in the file "layout".
 fn with_layout(source: Str, scene: fn()) {
@@ -74,6 +76,47 @@ test "damaged messages are reported, and the others still decode" with scenarios
   with_layout(two_fields, () => {
     expect run_command("decode layout -", input: "10\n1001\n100\n10é\n2800\n")
       == CommandResult { exit_code: 1, stdout, stderr: "buoy: damaged messages: 3 of 5\n" }
+  })
+}
+
+// What happens to a message on its way into the file.
+type Fate = whole | padded | cut | garbled | lost | commented_out
+type Fates = List<Fate> where it.size <= 20
+
+test "whole and damaged messages can come in any order" (seed: u64, fates: Fates) with scenarios {
+  var rng = random.new(seed), input = "", stdout = "", messages = 0, damaged = 0
+  design = Design.random(edit rng)
+  for at, fate in fates {
+    message = design.random_message(edit rng)
+    hex = message.hex()
+    cut = 1 + rng.below(hex.size - 1)
+    (line, report): (Text, Text?) = match fate {
+      :whole => (hex, "ok\n{message.readings}")
+      :padded => ("{hex}a5", "ok, with 1 byte left unread\n{message.readings}")
+      :cut => (hex[..cut], "damaged: {message.damage_if_cut(cut)}\n")
+      :garbled =>
+        ("{hex[..cut]}?{hex[cut + 1..]}", "damaged: it has a character that isn't a hex digit\n")
+      :lost => ("", none)
+      :commented_out => ("#{hex}", none)
+    }
+
+    input.add("{line}\n")
+    if report is some(text) {
+      messages += 1
+      stdout.add("message {messages} (line {at + 1}): {text}")
+    }
+
+    if fate is :cut | :garbled { damaged += 1 }
+  }
+
+  stderr = "buoy: damaged messages: {damaged} of {messages}\n"
+  with_layout(design.source(), () => {
+    expect run_command("decode layout -", input: input)
+      == if damaged == 0 {
+        CommandResult { stdout }
+      } else {
+        CommandResult { exit_code: 1, stdout, stderr }
+      }
   })
 }
 
