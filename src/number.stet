@@ -1,10 +1,19 @@
 // Exact decimal numbers of any size, so that a reading is never rounded and never overflows.
+part proofs/number
+
 import big { Integer }
+import ./amount { Amount }
 
 // The number `units / 10^places`. Trailing zeros are kept, since they show a sensor's resolution.
 pub data Number { units: Integer, places: Size = 0 }
 
-pub fn Number.of_int(whole: Int) -> Number { Number { units: Integer.from_int(whole) } }
+pub spec fn Number.amount(self) -> Amount { Amount { units: @units.value(), places: @places } }
+
+pub fn Number.of_int(whole: Int) -> Number {
+  claim result.amount() == Amount { units: whole }
+
+  Number { units: Integer.from_int(whole) }
+}
 
 // Reads digits with an optional fraction, such as "12" or "0.25".
 pub fn Number.parse(text: Str) -> Number? {
@@ -34,14 +43,21 @@ pub fn Number.negated(self) -> Number { Number { units: @units.neg(), places: @p
 pub fn Number.plus(self, other: Number) -> Number {
   claim result.places == max(@places, other.places)
   claim result.units.value() == @shifted(result.places) + other.shifted(result.places)
+  claim result.amount() == @amount().plus(other.amount())
 
   places = max(@places, other.places)
   Number { units: @units_at(places).add(other.units_at(places)), places }
 }
 
-pub fn Number.minus(self, other: Number) -> Number { @plus(other.negated()) }
+pub fn Number.minus(self, other: Number) -> Number {
+  claim result.amount() == @amount().minus(other.amount())
+
+  @plus(other.negated())
+}
 
 pub fn Number.times(self, other: Number) -> Number {
+  claim result.amount() == @amount().times(other.amount())
+
   Number { units: @units.mul(other.units), places: @places + other.places }
 }
 
@@ -50,8 +66,20 @@ pub data Division { quotient: Number, remainder: Number }
 
 // Returns none if the divisor is zero.
 pub fn Number.divided_by(self, divisor: Number) -> Division? {
+  claim (result is none) == (divisor.units.value() == 0)
+  claim if result is some(division) {
+    division.quotient.amount() == @amount().quotient(divisor.amount())
+      and division.remainder.amount() == @amount().remainder(divisor.amount())
+  }
+
   places = max(@places, divisor.places)
   division = try @units_at(places).div_rem_floor(divisor.units_at(places))
+  proof quotient_at_common_places(
+    self,
+    divisor,
+    division.quotient.value(),
+    division.remainder.value(),
+  )
   Division {
     quotient: Number { units: division.quotient },
     remainder: Number { units: division.remainder, places },
@@ -59,12 +87,21 @@ pub fn Number.divided_by(self, divisor: Number) -> Division? {
 }
 
 // Returns -1, 0 or 1. Unlike `==`, it finds 1.0 and 1 equal.
-pub fn Number.compare(self, other: Number) -> Int { @minus(other).units.sign() }
+pub fn Number.compare(self, other: Number) -> Int {
+  claim (result < 0) == @amount().is_below(other.amount())
+  claim (result == 0) == @amount().is_level_with(other.amount())
+
+  proof order_at_common_places(self, other)
+  @minus(other).units.sign()
+}
 
 pub fn Number.is_zero(self) -> Bool { @units.is_zero() }
 
 // Whether the number is one of 0, 1, 2 and so on.
 pub fn Number.is_count(self) -> Bool {
+  claim result == (@amount().count() is not none)
+
+  proof Integer.equals_by_value(@units, Integer.from_int(0))
   not @units.negative
     and @divided_by(Number.of_int(1)) is some(division)
     and division.remainder.is_zero()
@@ -75,6 +112,8 @@ pub fn measure(stored: Integer, scale: Number, offset: Number) -> Number {
   claim result.places == max(scale.places, offset.places)
   claim result.units.value()
     == stored.value() * scale.shifted(result.places) + offset.shifted(result.places)
+  claim result.amount()
+    == Amount { units: stored.value() }.times(scale.amount()).plus(offset.amount())
 
   Number { units: stored.mul(scale.units), places: scale.places }.plus(offset)
 }
