@@ -1,4 +1,5 @@
 // Works out a length or a condition from the fields that have been read.
+import ./meaning { Known }
 import ./number { Number }
 import ./syntax { Expression, Name, Operator }
 
@@ -6,6 +7,10 @@ import ./syntax { Expression, Name, Operator }
 pub data Binding { name: Text, value: Number }
 
 pub data DivisionByZero {}
+
+pub spec fn known_in(scope: [Binding]) -> List<Known> {
+  scope.map(binding => Known { name: binding.name, amount: binding.value.amount() })
+}
 
 pub spec fn binds(scope: [Binding], name: Str) -> Bool {
   any binding in scope { binding.name == name }
@@ -23,6 +28,11 @@ pub spec fn mentions(expression: Expression, name: Name) -> Bool {
 pub fn evaluate(expression: Expression, scope: [Binding]) -> Number {
   proved require every name: Name {
     if mentions(expression, name) { binds(scope, name.text) }
+  }
+
+  claim fails == (meaning.value_of(expression, known_in(scope)) is none)
+  claim if succeeds {
+    meaning.value_of(expression, known_in(scope)) == result.amount()
   }
 
   match expression {
@@ -43,6 +53,7 @@ fn look_up(scope: [Binding], name: Name) -> Number {
   proved require binds(scope, name.text)
   claim never panics
   claim any binding in scope { binding.name == name.text and binding.value == result }
+  claim meaning.latest(known_in(scope), name.text) == result.amount()
 
   binding = scope.last_where(binding => binding.name == name.text)
     else panic("the layout's check found that this field is always read")
@@ -50,6 +61,11 @@ fn look_up(scope: [Binding], name: Name) -> Number {
 }
 
 fn apply(operator: Operator, left: Number, right: Number) -> Number {
+  claim fails == (meaning.operate(operator, left.amount(), right.amount()) is none)
+  claim if succeeds {
+    meaning.operate(operator, left.amount(), right.amount()) == result.amount()
+  }
+
   match operator {
     :either => truth(not left.is_zero() or not right.is_zero())
     :both => truth(not left.is_zero() and not right.is_zero())
