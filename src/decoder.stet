@@ -1,6 +1,7 @@
 // Decodes one message into its readings.
-import ./evaluate { Binding, binds }
+import ./evaluate { Binding, binds, known_in }
 import ./layout { Layout }
+import ./meaning { Entry, Fault, Progress }
 import ./number { Number }
 import ./paths { always_reads, item_always_reads, item_needs, may_be_unread }
 import ./stored
@@ -17,11 +18,40 @@ pub type Damage =
   | bad_length(name: Text, length: Number)
   | division_by_zero(line: Int)
 
+pub spec fn entries(readings: [Reading]) -> List<Entry> {
+  readings.map(reading => Entry {
+    name: reading.name,
+    amount: reading.value.amount(),
+    unit: reading.unit,
+  })
+}
+
+pub spec fn Damage.fault(self) -> Fault {
+  match self {
+    :ends_early(name, needed_bits, remaining_bits) => :ends_early(name, needed_bits, remaining_bits)
+    :bad_length(name, length) => :bad_length(name, length.amount())
+    :division_by_zero(line) => :division_by_zero(line)
+  }
+}
+
 type Decoder { message: [u8], position: Size = 0, readings: List<Reading> = [] }
   where position <= 8 * message.size
 
+spec fn Decoder.progress(self, scope: [Binding]) -> Progress {
+  Progress { position: @position, readings: entries(@readings), known: known_in(scope) }
+}
+
 pub fn decode(layout: Layout, message: [u8]) -> Decoded {
   claim terminates
+
+  // The readings or the damage are exactly what the layout means for this message.
+  spec meant = meaning.of_message(message, layout.items)
+  claim if fails damage { meant == :damaged(damage.fault()) }
+  claim if succeeds {
+    meant is :whole(end)
+      and entries(result.readings) == end.readings
+      and result.unread_bytes == (8 * message.size - end.position) / 8
+  }
 
   var decoder = Decoder { message }, scope = List<Binding>()
   decoder.read_block(layout.items, "", edit scope)
@@ -38,6 +68,11 @@ fn Decoder.read_block(edit self, items: [Item], prefix: Str, edit scope: List<Bi
     if may_be_unread(items, use) { binds(scope, use.text) }
   }
 
+  spec meant = meaning.of_items(old @message, items, 0, prefix, old @progress(scope))
+  claim @message == old @message
+  claim if succeeds { meant == :whole(@progress(scope)) }
+  claim if fails damage { meant == :damaged(damage.fault()) }
+
   claim @remaining_bits() <= old @remaining_bits()
   claim if succeeds { (old scope).is_prefix_of(scope) }
   claim if succeeds {
@@ -47,6 +82,7 @@ fn Decoder.read_block(edit self, items: [Item], prefix: Str, edit scope: List<Bi
   }
 
   for at, item in items {
+    invariant meant == meaning.of_items(@message, items, at, prefix, @progress(scope))
     invariant every name: Text {
       if always_reads(items[..at], name) { binds(scope, name) }
     }
@@ -59,6 +95,11 @@ fn Decoder.read_item(edit self, item: Item, prefix: Str, edit scope: List<Bindin
   proved require every use: Name {
     if item_needs(item, use) { binds(scope, use.text) }
   }
+
+  spec meant = meaning.of_item(old @message, item, prefix, old @progress(scope))
+  claim @message == old @message
+  claim if succeeds { meant == :whole(@progress(scope)) }
+  claim if fails damage { meant == :damaged(damage.fault()) }
 
   claim @remaining_bits() <= old @remaining_bits()
   claim if succeeds { (old scope).is_prefix_of(scope) }
@@ -85,6 +126,11 @@ fn Decoder.read_group(edit self, group: Group, prefix: Str, edit scope: List<Bin
     if item_needs(:group(group), use) { binds(scope, use.text) }
   }
 
+  spec meant = meaning.of_item(old @message, :group(group), prefix, old @progress(scope))
+  claim @message == old @message
+  claim if succeeds { meant == :whole(@progress(scope)) }
+  claim if fails damage { meant == :damaged(damage.fault()) }
+
   claim @remaining_bits() <= old @remaining_bits()
   claim if succeeds { scope == old scope }
 
@@ -92,20 +138,28 @@ fn Decoder.read_group(edit self, group: Group, prefix: Str, edit scope: List<Bin
   length = value_of(group.length, group.name.line, scope)
   if not length.is_count() { fail Damage.bad_length(name, length) }
 
+  spec count = length.amount().count() else 0
   outer_size = scope.size
   var round = 1
   while Number.of_int(round).compare(length) <= 0 {
     // No round sees the fields of an earlier one.
     invariant scope == old scope
+    invariant meant == meaning.of_rounds(@message, group, name, round, count, @progress(scope))
     decreases @remaining_bits()
 
+    spec start = @progress(scope)
+    prove round <= count
     remaining_before = @remaining_bits()
     @read_block(group.body, "{name}[{round}].", edit scope)
     scope.truncate(outer_size)
 
     // A round that reads no bits has no readings and changes nothing, so the rest would be the
     // same. Skipping them keeps a huge length from hanging the command.
-    if @remaining_bits() == remaining_before { break }
+    if @remaining_bits() == remaining_before {
+      proof meaning.rest_are_idle(@message, group, name, round, count, start)
+      break
+    }
+
     round += 1
   }
 }
@@ -114,6 +168,10 @@ fn value_of(expression: Expression, line: Int, scope: [Binding]) -> Number {
   proved require every use: Name {
     if evaluate.mentions(expression, use) { binds(scope, use.text) }
   }
+
+  spec meant = meaning.value_of(expression, known_in(scope))
+  claim if succeeds { meant == result.amount() }
+  claim if fails damage { meant is none and damage == :division_by_zero(line) }
 
   evaluate.evaluate(expression, scope) catch _ { fail Damage.division_by_zero(line) }
 }
@@ -148,6 +206,11 @@ fn Decoder.read_field(edit self, field: Field, prefix: Str) -> Number {
 }
 
 fn Decoder.skip(edit self, width: Size, prefix: Str) {
+  claim fails == (width > old @remaining_bits())
+  claim if succeeds {
+    @position == old @position + width and @readings == old @readings
+  }
+
   if width > @remaining_bits() {
     fail Damage.ends_early("{prefix}spare", width, @remaining_bits())
   }
