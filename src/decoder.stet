@@ -49,6 +49,7 @@ pub fn decode(layout: Layout, message: [u8]) -> Decoded {
   claim if fails damage { meant == :damaged(damage.fault()) }
   claim if succeeds {
     meant is :whole(end)
+      and end.position <= 8 * message.size
       and entries(result.readings) == end.readings
       and result.unread_bytes == (8 * message.size - end.position) / 8
   }
@@ -57,6 +58,22 @@ pub fn decode(layout: Layout, message: [u8]) -> Decoded {
   decoder.read_block(layout.items, "", edit scope)
   unread_bytes = decoder.remaining_bits() / 8
   Decoded { readings: take decoder.readings, unread_bytes }
+}
+
+// A message that loses a byte which the layout reads is always found to end early, and never gives
+// other readings. If it only loses bytes after those, its readings stay the same.
+pub proof fn cut_message_is_damaged(layout: Layout, message: [u8], size: Size) {
+  require size <= message.size
+
+  claim if decode(layout, message) returns whole and decode(layout, message[..size]) returns cut {
+    size >= message.size - whole.unread_bytes and entries(cut.readings) == entries(whole.readings)
+  }
+
+  claim if decode(layout, message) returns whole and decode(layout, message[..size]) fails damage {
+    size < message.size - whole.unread_bytes and damage is :ends_early(_, _, _)
+  }
+
+  meaning.cut_items(message, size, layout.items, 0, "", Progress {})
 }
 
 fn Decoder.remaining_bits(self) -> Int { 8 * @message.size - @position }

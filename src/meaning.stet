@@ -1,7 +1,8 @@
 // What a layout means, written to be read and not to be run. The decoder is proved to agree with
 // it, so the two mustn't share any code.
-part proofs/meaning
+part proofs/meaning, proofs/cutting
 
+import cursor/bits
 import ./amount { Amount }
 import ./stored
 import ./syntax { Expression, Field, Group, Item, Operator }
