@@ -44,6 +44,10 @@ spec fn Decoder.progress(self, scope: [Binding]) -> Progress {
 pub fn decode(layout: Layout, message: [u8]) -> Decoded {
   claim terminates
 
+  // A panic would stop the other messages. The parser's limits keep the recursion shallow, and a
+  // product can only overflow its count of places if it has more than 2^56 of them.
+  claim never panics except ["deep recursion", Number.times]
+
   // The readings or the damage are exactly what the layout means for this message.
   spec meant = meaning.of_message(message, layout.items)
   claim if fails damage { meant == :damaged(damage.fault()) }
