@@ -54,6 +54,37 @@ pub spec fn Amount.count(self) -> Int? {
   if @units >= 0 and @units % @denominator() == 0 { @units / @denominator() } else { none }
 }
 
+// The number in decimal, with all of its places, as in "-0.50".
+pub spec fn Amount.written(self) -> List<u8> {
+  size = if @units < 0 { -@units } else { @units }
+  whole = (if @units < 0 { "-".bytes } else { [] }) + decimal(size / @denominator())
+  if @places <= 0 { whole } else { whole + "." + last_digits(size, @places) }
+}
+
+pub spec fn last_digits(number: Int, count: Int) -> List<u8> {
+  require number >= 0
+  decreases count
+  claim result.size == max(count, 0)
+
+  if count <= 0 {
+    []
+  } else {
+    last_digits(number / 10, count - 1) + [u8('0' + number % 10)]
+  }
+}
+
+// The number that's written as digits with an optional fraction, or none for any other text.
+pub spec fn spelled(text: [u8]) -> Amount? {
+  (whole, after_point) = text.cut('.')
+  fraction = after_point else []
+  if not is_digits(whole) or (after_point is not none and not is_digits(fraction)) { return none }
+  Amount { units: value_of_digits(whole + fraction, 10), places: fraction.size }
+}
+
+spec fn is_digits(text: [u8]) -> Bool {
+  text.size > 0 and every byte in text { '0' <= byte <= '9' }
+}
+
 // `top / bottom`, rounded down.
 pub spec fn floor(top: Int, bottom: Int) -> Int {
   require bottom != 0

@@ -1,7 +1,7 @@
 // Exact decimal numbers of any size, so that a reading is never rounded and never overflows.
 part proofs/number
 
-import big { Integer }
+import big { Integer, Nat }
 import ./amount { Amount }
 
 // The number `units / 10^places`. Trailing zeros are kept, since they show a sensor's resolution.
@@ -17,12 +17,14 @@ pub fn Number.of_int(whole: Int) -> Number {
 
 // Reads digits with an optional fraction, such as "12" or "0.25".
 pub fn Number.parse(text: Str) -> Number? {
+  claim result?.amount() == amount.spelled(text)
+
   (whole, after_point) = text.cut('.')
   fraction = after_point else ""
   if whole.is_empty() or after_point == "" { return none }
   digits = "{whole}{fraction}"
-  if not digits.bytes.all(byte => byte.is_digit()) { return none }
-  Number { units: try Integer.parse_decimal(digits, digits.size), places: fraction.size }
+  magnitude = try Nat.parse_decimal(digits, digits.size)
+  Number { units: magnitude.to_integer(), places: fraction.size }
 }
 
 // The number times 10^places, where `places` is at least its own.
@@ -120,6 +122,10 @@ pub fn measure(stored: Integer, scale: Number, offset: Number) -> Number {
 
 Number is Shown {
   fn text(self) -> Text {
+    claim result == @amount().written()
+
+    proof Integer.equals_by_value(@units, Integer.from_int(0))
+    proof padded_digits(@units.magnitude.value(), @places)
     if @places == 0 { return @units.decimal() }
     sign = if @units.negative { "-" } else { "" }
     digits = @units.magnitude.decimal().pad_start(@places + 1, '0')

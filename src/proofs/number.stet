@@ -68,3 +68,21 @@ proof fn floor_is_unique(top: Int, bottom: Int, quotient: Int, remainder: Int) {
   require 0 <= remainder < bottom or bottom < remainder <= 0
   claim amount.floor(top, bottom) == quotient
 }
+
+// With zeros in front, a number's digits are those of its whole part and then those of its
+// fraction.
+proof fn padded_digits(number: Int, places: Int) {
+  require number >= 0, places >= 0
+  decreases places
+  claim decimal(number).pad_start(places + 1, '0')
+    == decimal(number / big.power(10, places)) + amount.last_digits(number, places)
+
+  if places > 0 {
+    padded_digits(number / 10, places - 1)
+    big.division_by_product(number, 10, big.power(10, places - 1))
+    prove decimal(number).pad_start(places + 1, '0')
+        == decimal(number / 10).pad_start(places, '0') + [u8('0' + number % 10)] by {
+      cases number < 10
+    }
+  }
+}
