@@ -2,9 +2,14 @@
 import codec
 import ./decoder { Damage, Decoded }
 import ./layout { Layout }
+import ./output
 
 // Only counts are kept from one message to the next, so a damaged one can't affect the others.
-pub type Reporter { lines: Int = 0, pub readonly messages: Int = 0, pub readonly damaged: Int = 0 }
+pub type Reporter {
+  pub readonly lines: Int = 0,
+  pub readonly messages: Int = 0,
+  pub readonly damaged: Int = 0,
+}
 
 type BadHex = not_a_digit | half_a_byte
 
@@ -12,8 +17,19 @@ pub fn Reporter.new() -> Reporter { Reporter {} }
 
 // Returns what to print for the file's next line, which is nothing for a blank line or a comment.
 pub fn Reporter.report_line(edit self, layout: Layout, line: [u8]) -> Text {
+  spec is_message = not output.digits_in(line).is_empty()
+  claim @lines == old @lines + 1
+  claim @messages == old @messages + Int(is_message)
+  claim @damaged == old @damaged + Int(output.is_damaged(layout.items, line))
+  claim if is_message {
+    result == "message {@messages} (line {@lines}): " + output.verdict(layout.items, line)
+  } else {
+    result == ""
+  }
+
   @lines += 1
   digits = line.cut('#').0.filter(byte => byte is not ' ' | '\t')
+  prove digits == output.digits_in(line)
   if digits.is_empty() { return "" }
 
   @messages += 1
@@ -38,13 +54,19 @@ fn parse_hex(digits: [u8]) -> List<u8> {
 }
 
 fn describe_readings(decoded: Decoded) -> Text {
+  claim result == output.whole_verdict(decoder.entries(decoded.readings), decoded.unread_bytes)
+
   var text = "ok"
   if decoded.unread_bytes > 0 {
     text.add(", with {decoded.unread_bytes.with_noun("byte", "bytes")} left unread")
   }
 
   text.add("\n")
-  for reading in decoded.readings {
+  spec heading = text
+  for at, reading in decoded.readings {
+    invariant text
+      == heading + decoder.entries(decoded.readings)[..at].flat_map(output.reading_line)
+
     text.add("  {reading.name} = {reading.value}")
     if not reading.unit.is_empty() { text.add(" {reading.unit}") }
     text.add("\n")
@@ -54,6 +76,8 @@ fn describe_readings(decoded: Decoded) -> Text {
 }
 
 fn describe_damage(damage: Damage) -> Text {
+  claim result == output.reason(damage.fault())
+
   match damage {
     :ends_early(name, needed_bits, remaining_bits) => {
       needed = needed_bits.with_noun("bit", "bits")

@@ -1,0 +1,68 @@
+// What should be printed for a line of a file of messages. Only claims use it. A verdict depends
+// on the layout and its own line alone, so no message can change another's.
+import codec
+import ./meaning { Entry, Fault }
+import ./syntax { Item }
+
+// A line without its comment and its blanks. If nothing is left, it isn't a message.
+pub spec fn digits_in(line: [u8]) -> List<u8> {
+  line.cut('#').0.filter(byte => byte != ' ' and byte != '\t')
+}
+
+pub spec fn is_damaged(items: [Item], line: [u8]) -> Bool {
+  if digits_in(line).is_empty() { return false }
+  message = codec.hex_decoded(digits_in(line)) else return true
+  meaning.of_message(message, items) is :damaged(_)
+}
+
+// What follows a message's heading.
+pub spec fn verdict(items: [Item], line: [u8]) -> List<u8> {
+  digits = digits_in(line)
+  message = codec.hex_decoded(digits) else return "damaged: " + hex_fault(digits) + "\n"
+  match meaning.of_message(message, items) {
+    :whole(end) => whole_verdict(end.readings, (8 * message.size - end.position) / 8)
+    :damaged(fault) => "damaged: " + reason(fault) + "\n"
+  }
+}
+
+pub spec fn whole_verdict(readings: [Entry], unread_bytes: Int) -> List<u8> {
+  note = if unread_bytes > 0 {
+    ", with " + counted(unread_bytes, "byte") + " left unread"
+  } else {
+    []
+  }
+
+  "ok" + note + "\n" + readings.flat_map(reading_line)
+}
+
+pub spec fn reading_line(reading: Entry) -> List<u8> {
+  unit = if reading.unit.is_empty() { [] } else { " " + reading.unit }
+  "  " + reading.name + " = " + reading.amount.written() + unit + "\n"
+}
+
+pub spec fn reason(fault: Fault) -> List<u8> {
+  match fault {
+    :ends_early(name, needed_bits, remaining_bits) => "it ends early: "
+      + name
+      + " needs "
+      + counted(needed_bits, "bit")
+      + ", with "
+      + signed_decimal(remaining_bits)
+      + " left"
+    :bad_length(name, length) => name + " can't repeat " + length.written() + " times"
+    :division_by_zero(line) =>
+      "it makes line " + signed_decimal(line) + " of the layout divide by zero"
+  }
+}
+
+spec fn hex_fault(digits: [u8]) -> List<u8> {
+  if every digit in digits { digit is '0'..='9' | 'a'..='f' | 'A'..='F' } {
+    "it has an odd number of hex digits"
+  } else {
+    "it has a character that isn't a hex digit"
+  }
+}
+
+spec fn counted(count: Int, noun: [u8]) -> List<u8> {
+  decimal_with_commas(count) + " " + noun + if count == 1 { "" } else { "s" }
+}
