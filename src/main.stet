@@ -3,6 +3,7 @@ import cli
 import io
 import system
 import ./layout { Layout }
+import ./output
 import ./report { Reporter }
 
 // Checks the layout of a buoy's messages, and decodes them into named readings.
@@ -31,11 +32,39 @@ fn load_layout(file: cli.File) -> Layout? {
   }
 }
 
-fn decode_file(checked: Layout, file: cli.FileOrDash) -> Outcome {
+spec fn has_met_damage(checked: Layout) -> Bool {
+  any Reporter.report_line(_, _, line) returned _ { output.is_damaged(checked.items, line) }
+}
+
+// No damage is among this function's failures, so none can stop it.
+fn decode_file(checked: Layout, file: cli.FileOrDash) -> Outcome fails io.Error {
+  // It gets to the end of the file, and prints each line's report before it goes on to the next.
+  claim if succeeds { io.Reader.each_line returned _ }
+  claim before Stdout.write(data) {
+    last Reporter.report_line returned text and data == text.bytes
+  }
+
+  claim before Reporter.report_line(_, _, _) {
+    Stdout.write.calls.size == Reporter.report_line.calls.size
+  }
+
+  claim if succeeds { Stdout.write.calls.size == Reporter.report_line.calls.size }
+
+  // The outcome says whether any line was damaged.
+  claim if succeeds {
+    result == if has_met_damage(checked) { :damaged } else { :success }
+  }
+
   var reporter = Reporter.new()
   io.with_stdout(print => {
     input = io.reader_or_stdin(file.path())
-    input.each_line(line => print(reporter.report_line(checked, line)))
+    input.each_line(line => {
+      // No line is skipped, changed or reported twice.
+      claim Reporter.report_line.calls.size == 1
+      claim before Reporter.report_line(_, _, reported) { reported == line }
+
+      print(reporter.report_line(checked, line))
+    })
   })
 
   if reporter.damaged == 0 { return :success }
