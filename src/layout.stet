@@ -12,6 +12,24 @@ pub type Layout { pub readonly items: List<Item> }
 pub data Rejected { problems: List<Problem> }
 
 pub fn load(source: [u8]) -> Layout {
+  claim if succeeds { parser.parse(source) returns items and result.items == items }
+
+  // Every line that uses a field which some path hasn't read is named.
+  claim if parser.parse(source) returns items and fails rejected {
+    every use: Name {
+      if paths.may_be_unread(items, use) {
+        any problem in rejected.problems { problem.line == use.line }
+      }
+    }
+  }
+
+  // A layout that parses is only rejected for such lines, for names that clash, or if it's empty.
+  claim if parser.parse(source) returns items and not items.is_empty() and fails rejected {
+    not rejected.problems.is_empty() and every problem in rejected.problems {
+      has_unread_use(items, problem.line) or names.find_clashes(items).has(problem)
+    }
+  }
+
   items = parser.parse(source) catch problem { fail Rejected { problems: [problem] } }
   if items.is_empty() {
     fail Rejected { problems: [Problem { line: 1, message: "the layout is empty" }] }
@@ -25,6 +43,10 @@ pub fn load(source: [u8]) -> Layout {
   Layout { items }
 }
 
+spec fn has_unread_use(items: [Item], line: Int) -> Bool {
+  any use: Name { paths.may_be_unread(items, use) and use.line == line }
+}
+
 fn unread_problems(items: [Item]) -> List<Problem> {
   claim result.is_empty() == every use: Name { not paths.may_be_unread(items, use) }
 
@@ -35,9 +57,7 @@ fn unread_problems(items: [Item]) -> List<Problem> {
     }
   }
 
-  claim every problem in result {
-    any use: Name { paths.may_be_unread(items, use) and use.line == problem.line }
-  }
+  claim every problem in result { has_unread_use(items, problem.line) }
 
   index = names.FieldIndex.of(items)
   paths.summarize(items).unread_uses

@@ -74,6 +74,9 @@ fn decode_file(checked: Layout, file: cli.FileOrDash) -> Outcome fails io.Error 
 }
 
 fn run(command: Command) -> Outcome {
+  claim before decode_file(_, _) { layout.load returned _ and layout.load never failed }
+  claim if succeeds { (result is :rejected) == (layout.load failed _) }
+
   match command {
     :check(layout_file) => {
       if load_layout(layout_file) is none { return :rejected }
