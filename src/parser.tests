@@ -55,3 +55,68 @@ test "a group has a name, and a length in brackets" {
   expect mistake(`repeat g n {}`) == "1: expected '[', but found 'n'"
   expect mistake(`repeat g[n {}`) == `1: expected ']', but found '{'`
 }
+
+// The operators as README.md lists them. One at a higher level binds more tightly.
+table Binary | spelling: Str | level: Int {
+  either     | "or"          | 1
+  both       | "and"         | 2
+  equal      | "=="          | 4
+  unequal    | "!="          | 4
+  less       | "<"           | 4
+  at_most    | "<="          | 4
+  greater    | ">"           | 4
+  at_least   | ">="          | 4
+  plus       | "+"           | 5
+  minus      | "-"           | 5
+  times      | "*"           | 6
+  quotient   | "div"         | 6
+  remainder  | "mod"         | 6
+}
+
+type Term = number(u8) | name | negative(Term) | inverse(Term) | binary(Binary, Term, Term)
+
+// Writes the term with as few parentheses as it can have, where `level` or a higher one is wanted.
+fn written(term: Term, level: Int) -> Text {
+  (text, own_level): (Text, Int) = match term {
+    :number(value) => ("{value}", 7)
+    :name => ("n", 7)
+    :negative(inner) => ("-{written(inner, 7)}", 7)
+    :inverse(inner) => ("not {written(inner, 3)}", 3)
+    :binary(binary, left, right) => {
+      // Comparisons can't be chained, and the others group from the left.
+      first = written(left, if binary.level == 4 { 5 } else { binary.level })
+      ("{first} {binary.spelling} {written(right, binary.level + 1)}", binary.level)
+    }
+  }
+
+  if own_level < level { "({text})" } else { text }
+}
+
+fn tree_of(term: Term) -> Expression {
+  match term {
+    :number(value) => :constant(Number.of_int(value))
+    :name => :field(Name { text: "n", line: 1 })
+    :negative(inner) => :operation(:minus, tree_of(:number(0)), tree_of(inner))
+    :inverse(inner) => :operation(:equal, tree_of(inner), tree_of(:number(0)))
+    :binary(binary, left, right) => {
+      operator = Operator.from_name(binary.name) else panic("no such operator")
+      :operation(operator, tree_of(left), tree_of(right))
+    }
+  }
+}
+
+fn expect_parses_back(term: Term) {
+  expect parse("if {written(term, 0)} \{}")
+    == [Item.choice(Choice { line: 1, condition: tree_of(term), then: [], otherwise: [] })]
+}
+
+test "every two operators bind as the README says" {
+  outer = each(Binary.all)
+  inner = Term.binary(each(Binary.all), :number(1), :number(2))
+  expect_parses_back(:binary(outer, inner, :name))
+  expect_parses_back(:binary(outer, :name, inner))
+  expect_parses_back(:binary(outer, :inverse(inner), :negative(:name)))
+  expect_parses_back(:binary(outer, :negative(inner), :inverse(:name)))
+}
+
+test "any expression parses back to its own tree" (term: Term) { expect_parses_back(term) }
