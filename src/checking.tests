@@ -7,10 +7,12 @@ type Letter = a | b | c
 type Part =
   | field(Letter)
   | choice(condition: Letter?, then: List<Part>, otherwise: List<Part>)
-  | group(length: Letter?, body: List<Part>)
+  | group(name: Letter?, length: Letter?, body: List<Part>)  // With none, its name is its own.
 
-// A path is the set of fields that it has read.
-type Paths = List<Set<Letter>>
+// The fields that one path has read, and the names that its fields and groups have taken.
+data Route { fields: Set<Letter> = Set(), taken: Set<Letter> = Set() }
+
+type Paths = List<Route>
 
 // Writes the layout, and notes each line that should be rejected.
 type Model { lines: List<Text> = [], offending: List<Int> = [] }
@@ -21,7 +23,11 @@ fn Model.write(edit self, line: Str, offends: Bool = false) {
 }
 
 fn misses(paths: Paths, use: Letter?) -> Bool {
-  use is some(letter) and paths.any(path => not path.has(letter))
+  use is some(letter) and paths.any(path => not path.fields.has(letter))
+}
+
+fn clashes(paths: Paths, name: Letter?) -> Bool {
+  name is some(letter) and paths.any(path => path.taken.has(letter))
 }
 
 fn operand(use: Letter?) -> Text {
@@ -32,8 +38,11 @@ fn Model.follow(edit self, parts: [Part], take paths: Paths) -> Paths {
   for part in parts {
     match part {
       :field(letter) => {
-        @write("{letter.name}: unsigned 2", offends: paths.any(path => path.has(letter)))
-        for edit path in paths { path.add(letter) }
+        @write("{letter.name}: unsigned 2", offends: clashes(paths, letter))
+        for edit path in paths {
+          path.fields.add(letter)
+          path.taken.add(letter)
+        }
       }
       :choice(condition, then, otherwise) => {
         @write("if {operand(condition)} \{", offends: misses(paths, condition))
@@ -43,10 +52,15 @@ fn Model.follow(edit self, parts: [Part], take paths: Paths) -> Paths {
         @write("}")
         paths = after
       }
-      :group(length, body) => {
-        @write("repeat g{@lines.size}[{operand(length)}] \{", offends: misses(paths, length))
+      :group(name, length, body) => {
+        text: Text = if name is some(letter) { letter.name } else { "g{@lines.size}" }
+        @write("repeat {text}[{operand(length)}] \{", offends: misses(paths, length))
+        if clashes(paths, name) { @offending.push(@lines.size) }
         _ = @follow(body, paths)
         @write("}")
+        if name is some(letter) {
+          for edit path in paths { path.taken.add(letter) }
+        }
       }
     }
   }
@@ -62,6 +76,6 @@ fn rejected_lines(source: Str) -> List<Int> {
 test "exactly the lines that some path breaks are rejected" (parts: List<Part>) {
   var model = Model {}
   model.write("spare 1")  // An empty layout would be rejected for that.
-  _ = model.follow(parts, [Set()])
+  _ = model.follow(parts, [Route {}])
   expect rejected_lines(model.lines.join("\n")) == model.offending
 }
