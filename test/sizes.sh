@@ -29,6 +29,32 @@ awk 'BEGIN { printf "%08x", 400000; for (i = 0; i < 100000; i++) printf "1e"; pr
 "$PROGRAM" decode layout messages > out
 expect_last_line '  g[400000].x = -2'
 
+# Counts of 4,096 bits, three deep. In the first message the rounds read nothing, and in the second
+# they use up 400,000 bits. The third is whole.
+cat > layout <<'END'
+on: unsigned 8
+n: unsigned 4096
+repeat a[n] { repeat b[n] { repeat c[n * n] { if on { spare 1 } } } }
+last: unsigned 8
+END
+awk 'function put(text, count) { while (count-- > 0) printf "%s", text }
+BEGIN {
+  put("00", 1); put("ff", 512); print "07"
+  put("01", 1); put("ff", 512); put("00", 50000); print ""
+  put("01", 1); put("00", 512); print "09"
+}' > messages
+code=0
+timeout 60 "$PROGRAM" decode layout messages > out 2> err || code=$?
+[ "$code" = 1 ]
+cat > expected <<'END'
+message 1 (line 1): ok
+  last = 7
+message 2 (line 2): damaged: it ends early: a[1].b[1].c[400001].spare needs 1 bit, with 0 left
+message 3 (line 3): ok
+  last = 9
+END
+grep -e '^message' -e last out | cmp expected -
+
 # The longest expression, inside the deepest blocks.
 awk 'BEGIN {
   print "a: unsigned 1"
