@@ -2,6 +2,7 @@
 import codec
 import ./decoder { Damage, Decoded }
 import ./layout { Layout }
+import ./number
 import ./output
 
 // Only counts are kept from one message to the next, so a damaged one can't affect the others.
@@ -17,6 +18,9 @@ pub fn Reporter.new() -> Reporter { Reporter {} }
 
 // Returns what to print for the file's next line, which is nothing for a blank line or a comment.
 pub fn Reporter.report_line(edit self, layout: Layout, line: [u8]) -> Text {
+  // Besides the decoder's exceptions, the counts here would overflow after 2^63 lines.
+  claim never panics except ["deep recursion", number.Number.times, Reporter.report_line]
+
   spec is_message = not output.digits_in(line).is_empty()
   claim @lines == old @lines + 1
   claim @messages == old @messages + Int(is_message)
