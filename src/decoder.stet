@@ -104,6 +104,8 @@ fn Decoder.read_block(edit self, items: [Item], prefix: Str, edit scope: List<Bi
 
   for at, item in items {
     invariant meant == meaning.of_items(@message, items, at, prefix, @progress(scope))
+
+    // This is why each item finds the fields that it needs.
     invariant every name: Text {
       if always_reads(items[..at], name) { binds(scope, name) }
     }

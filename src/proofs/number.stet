@@ -21,11 +21,6 @@ proof fn order_at_common_places(left: Number, right: Number) {
 
   cross_product(left, right)
   cross_product(right, left)
-  factor_keeps_order(
-    left.shifted(places),
-    right.shifted(places),
-    big.power(10, min(left.places, right.places)),
-  )
 }
 
 proof fn quotient_at_common_places(left: Number, right: Number, quotient: Int, remainder: Int) {
@@ -47,26 +42,10 @@ proof fn quotient_at_common_places(left: Number, right: Number, quotient: Int, r
   )
 }
 
-proof fn factor_keeps_order(left: Int, right: Int, factor: Int) {
-  require factor > 0
-  claim (left * factor < right * factor) == (left < right)
-  claim (left * factor == right * factor) == (left == right)
-}
-
 proof fn factor_keeps_floor(top: Int, bottom: Int, factor: Int, quotient: Int, remainder: Int) {
   require factor > 0, quotient * bottom + remainder == top
   require 0 <= remainder < bottom or bottom < remainder <= 0
   claim bottom * factor != 0 and amount.floor(top * factor, bottom * factor) == quotient
-
-  factor_keeps_order(0, remainder, factor)
-  factor_keeps_order(remainder, bottom, factor)
-  floor_is_unique(top * factor, bottom * factor, quotient, remainder * factor)
-}
-
-proof fn floor_is_unique(top: Int, bottom: Int, quotient: Int, remainder: Int) {
-  require quotient * bottom + remainder == top
-  require 0 <= remainder < bottom or bottom < remainder <= 0
-  claim amount.floor(top, bottom) == quotient
 }
 
 // With zeros in front, a number's digits are those of its whole part and then those of its
@@ -79,7 +58,6 @@ proof fn padded_digits(number: Int, places: Int) {
 
   if places > 0 {
     padded_digits(number / 10, places - 1)
-    big.division_by_product(number, 10, big.power(10, places - 1))
     prove decimal(number).pad_start(places + 1, '0')
         == decimal(number / 10).pad_start(places, '0') + [u8('0' + number % 10)] by {
       cases number < 10
