@@ -50,6 +50,9 @@ fn decode_file(checked: Layout, file: cli.FileOrDash) -> Outcome fails io.Error 
 
   claim if succeeds { Stdout.write.calls.size == Reporter.report_line.calls.size }
 
+  // It prints nothing else on standard output.
+  claim never uses Console except [io.with_stdout]
+
   // The outcome says whether any line was damaged.
   claim if succeeds {
     result == if has_met_damage(checked) { :damaged } else { :success }
