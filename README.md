@@ -101,18 +101,48 @@ Saved as bad.layout, that's rejected with:
 A field inside a group can be used later in the same round of that group, and nowhere else.
 
 ## What's proved, and what's tested
-These are proved for every parsed layout and every message:
-- No layout is accepted if a length or a condition uses a field that some path to it hasn't read.
-  The check finds the line of every such use, and no other line.
-- While decoding, every field that a length or a condition asks for has been read. No round of a
-  group sees the fields of an earlier round.
-- Each field's reading is exactly its bits, as an unsigned or two's complement integer, times its
-  scale, plus its offset. The next item starts at the next bit.
-- Reading a field fails exactly when the message has too few bits left for it.
-- Decoding a message always ends.
+**Proved, for every parsed layout and every message:**
+- A layout is rejected if a length or a condition uses a field that some path to it hasn't read.
+  The line of every such use is among its problems, and nothing is decoded. A layout that parses is
+  otherwise only rejected if it's empty, or for a line that the search for clashing names gave.
+- A message's readings are the layout's fields in order, from the branch whose condition holds and
+  from as many rounds as each length says. Earlier readings are left alone, and `spare` moves on by
+  its width. If the message is damaged, the reason is the first fault in that order.
+- Each reading is exactly its field's bits, as an unsigned or two's complement integer, times its
+  scale, plus its offset. It's printed with all of its places, and nothing is rounded.
+- A length or a condition sees the latest reading of each field that it names, and that field has
+  always been read. It never sees another message's, or an earlier round's. Its arithmetic and
+  comparisons are exact.
+- If a whole message loses its end, and with it any bit that the layout reads or skips, it's damaged
+  because it ends early. Losing its end never gives it other readings.
+- After its heading, the text for a message depends only on the layout and its own line of hex. It's
+  all of its readings, or else why it's damaged and none of them.
+- Each line of the file is reported once, and printed before the next, whatever was damaged before
+  it. Nothing else goes to standard output meanwhile.
+- Decoding a message always ends. Neither that nor wording its report can crash, apart from the
+  limits below.
 
-These are only tested: parsing layouts and hex, the arithmetic of conditions and lengths, taking
-the right branch and the right number of rounds, skipping spare bits, refusing a name that's
-declared twice, all printing, carrying on after a damaged message, and that a huge count ends
-quickly. The tests compare the checks with a model that follows each path, and pack values into
-generated layouts to decode them whole and cut short at every digit.
+**Where the proofs stop:**
+- They compare the code with plain descriptions of what's right, so they'd share a mistake in one:
+  src/meaning.stet for a message, src/amount.stet for arithmetic, src/output.stet for the text, and
+  the top of src/paths.stet and src/stored.stet for paths and bits.
+- They start from the parsed layout. Of its parsing, only turning digits into a scale, an offset or
+  a constant is proved.
+- They take the lines of the file as Stet's library splits them, and end where the text is handed to
+  it. An error in reading or writing ends the command.
+- They don't cover time, memory or the stack, a number with over 2^56 decimal places, or a file with
+  2^63 lines. One message's readings are all held in memory until it's known to be whole.
+
+**Checked at run time:** the limits on a layout's nesting and the length of its lines, which keep
+decoding within the stack.
+
+**Only tested:** the rest of parsing a layout, including precedence and line numbers; finding names
+that clash; the wording, order and printing of a layout's problems; that the numbers in the headings
+count up from 1 through a file; the count of damaged messages; the exit codes; and that a huge count
+ends quickly.
+
+The tests compare the layout's checks with a model that follows each path, and parse generated
+expressions back to their trees. They also pack values into generated layouts, with code that
+shares nothing with the descriptions above. Those messages are decoded whole, cut short at every
+digit, and mixed with damaged ones in one file. Their conditions and lengths use signed and scaled
+fields, fields from outer blocks, and fields that both branches read.
