@@ -79,6 +79,23 @@ test "damaged messages are reported, and the others still decode" with scenarios
   })
 }
 
+test "a comment doesn't swallow the messages after a lone CR" with scenarios {
+  with_layout(two_fields, () => {
+    expect run_command("decode layout -", input: "# from the pier\r1001\r2800\r") == CommandResult {
+      exit_code: 1,
+      stdout: "message 1 (line 1): damaged: it has a line break that isn't LF or CR LF\n",
+      stderr: "buoy: damaged messages: 1 of 1\n",
+    }
+  })
+}
+
+test "a comment doesn't swallow the field after a lone CR" with scenarios {
+  stderr = "layout:1: this line has a line break that isn't LF or CR LF\n"
+  with_layout("# the header\rid: unsigned 4\nsea: signed 12\n", () => {
+    expect run_command("decode layout -", input: "1001\n") == CommandResult { exit_code: 3, stderr }
+  })
+}
+
 // What happens to a message on its way into the file.
 type Fate = whole | padded | cut | garbled | lost | commented_out
 type Fates = List<Fate> where it.size <= 20
