@@ -96,6 +96,36 @@ test "a comment doesn't swallow the field after a lone CR" with scenarios {
   })
 }
 
+// Besides LF, these are all the characters at which Unicode says that a new line starts.
+fn each_other_break() -> Text {
+  each("\r", "\u{b}", "\u{c}", "\u{85}", "\u{2028}", "\u{2029}")
+}
+
+test "no message or field is lost without a word, whatever ends the line before" with scenarios {
+  ending = each("#", " # 5 °C ", "") + each_other_break()
+  (message, field) = each(("", ""), ("2800", "b: signed 4"))
+  rest = each("", " # last\r\n")
+  with_layout(two_fields, () => {
+    expect run_command("decode layout -", input: "\n{message}{ending}1001{rest}") == CommandResult {
+      exit_code: 1,
+      stdout: "message 1 (line 2): damaged: it has a line break that isn't LF or CR LF\n",
+      stderr: "buoy: damaged messages: 1 of 1\n",
+    }
+
+    write_file("layout", "a: signed 4\n{field}{ending}c: signed 4{rest}")
+    stderr = "layout:2: this line has a line break that isn't LF or CR LF\n"
+    expect run_command("check layout") == CommandResult { exit_code: 3, stderr }
+  })
+}
+
+test "a comment may hold other text, and end in a spare CR" with scenarios {
+  // The UTF-8 of Å ends as that of U+0085 does, and that of … begins as that of U+2028 does.
+  with_layout("id: unsigned 8 # Åland…\r\r\n", () => {
+    expect run_command("decode layout -", input: "07 # Åland…\r\r\n")
+      == CommandResult { stdout: "message 1 (line 1): ok\n  id = 7\n" }
+  })
+}
+
 // What happens to a message on its way into the file.
 type Fate = whole | padded | cut | garbled | lost | commented_out
 type Fates = List<Fate> where it.size <= 20
