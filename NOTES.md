@@ -7,6 +7,9 @@
 - **Is a path "possible" if its conditions contradict each other?** Every way through the branches
   counts as possible. So a count that's read under `if mode == 1` can't be used under a second
   `if mode == 1`.
+- **Should a lone CR end a line?** Some serial captures use it. But a CR that's noise would split a
+  message, and its second half could decode to false readings. So the line is reported as damaged,
+  and such a capture has to go through `tr '\r' '\n'` first.
 
 ## Rules that must always hold
 1. A layout is rejected before any decoding, with the line named, if a length or a condition uses a

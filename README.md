@@ -58,6 +58,9 @@ And `decode` prints:
 A file has one message on each line, in hex. Spaces, blank lines and `#` comments are ignored. Give
 `-` as the file to read standard input.
 
+Lines end in LF or CR LF. Any other line break inside a line, such as a lone CR, makes it a damaged
+message, even in a comment. In a layout, it gets the layout rejected.
+
 Bits are read from the highest bit of the first byte, and a field's highest bit comes first. Signed
 fields are two's complement. Spare bits and the bits that fill up the last byte may hold anything.
 

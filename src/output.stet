@@ -4,19 +4,34 @@ import codec
 import ./meaning { Entry, Fault }
 import ./syntax { Item }
 
-// A line without its comment and its blanks. If nothing is left, it isn't a message.
+// A line without its comment and its blanks.
 pub spec fn digits_in(line: [u8]) -> List<u8> {
   line.cut('#').0.filter(byte => byte != ' ' and byte != '\t')
 }
 
+// Whether a person may see more than one line here.
+spec fn is_broken(line: [u8]) -> Bool {
+  any mark in ["\u{b}", "\u{c}", "\r", "\u{85}", "\u{2028}", "\u{2029}"] {
+    line.trim_end().contains(mark)
+  }
+}
+
+// Only a single line that's blank or a comment goes unreported.
+pub spec fn is_message(line: [u8]) -> Bool { is_broken(line) or not digits_in(line).is_empty() }
+
 pub spec fn is_damaged(items: [Item], line: [u8]) -> Bool {
-  if digits_in(line).is_empty() { return false }
+  if not is_message(line) { return false }
+  if is_broken(line) { return true }
   message = codec.hex_decoded(digits_in(line)) else return true
   meaning.of_message(message, items) is :damaged(_)
 }
 
 // What follows a message's heading.
 pub spec fn verdict(items: [Item], line: [u8]) -> List<u8> {
+  if is_broken(line) {
+    return "damaged: it has a line break that isn't LF or CR LF\n"
+  }
+
   digits = digits_in(line)
   message = codec.hex_decoded(digits) else return "damaged: " + hex_fault(digits) + "\n"
   match meaning.of_message(message, items) {

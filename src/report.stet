@@ -2,6 +2,7 @@
 import codec
 import ./decoder { Damage, Decoded }
 import ./layout { Layout }
+import ./line_breaks
 import ./number
 import ./output
 
@@ -12,7 +13,7 @@ pub type Reporter {
   pub readonly damaged: Int = 0,
 }
 
-type BadHex = not_a_digit | half_a_byte
+type BadHex = stray_break | not_a_digit | half_a_byte
 
 pub fn Reporter.new() -> Reporter { Reporter {} }
 
@@ -21,7 +22,7 @@ pub fn Reporter.report_line(edit self, layout: Layout, line: [u8]) -> Text {
   // Besides the decoder's exceptions, the counts here would overflow after 2^63 lines.
   claim never panics except ["deep recursion", number.Number.times, Reporter.report_line]
 
-  spec is_message = not output.digits_in(line).is_empty()
+  spec is_message = output.is_message(line)
   claim @lines == old @lines + 1
   claim @messages == old @messages + Int(is_message)
   claim @damaged == old @damaged + Int(output.is_damaged(layout.items, line))
@@ -34,13 +35,18 @@ pub fn Reporter.report_line(edit self, layout: Layout, line: [u8]) -> Text {
   @lines += 1
   digits = line.cut('#').0.filter(byte => byte is not ' ' | '\t')
   prove digits == output.digits_in(line)
-  if digits.is_empty() { return "" }
+  has_stray_break = line_breaks.has_stray(line)
+  if digits.is_empty() and not has_stray_break { return "" }
 
   @messages += 1
   heading = "message {@messages} (line {@lines})"
-  decoded = decoder.decode(layout, parse_hex(digits)) catch failure {
+  decoded = {
+    if has_stray_break { fail BadHex.stray_break }
+    decoder.decode(layout, parse_hex(digits))
+  } catch failure {
     @damaged += 1
     reason = match failure {
+      BadHex(:stray_break) => "it has a line break that isn't LF or CR LF"
       BadHex(:not_a_digit) => "it has a character that isn't a hex digit"
       BadHex(:half_a_byte) => "it has an odd number of hex digits"
       Damage(damage) => describe_damage(damage)

@@ -1,5 +1,6 @@
 // Splits a layout's text into tokens, and gives the parser a cursor over them.
 import scan
+import ./line_breaks
 
 // A reason to reject a layout.
 pub data Problem { line: Int, message: Text }
@@ -28,6 +29,10 @@ pub fn tokenize(source: [u8]) -> Tokens {
   for bytes in (source.strip_prefix("\u{feff}") else source).split('\n') {
     line += 1
     text = bytes.trim_end().utf8() else fail Problem { line, message: "this line isn't UTF-8" }
+    if line_breaks.has_stray(bytes) {
+      fail Problem { line, message: "this line has a line break that isn't LF or CR LF" }
+    }
+
     var scanner = scan.new(text)
     tokens_before = tokens.size
     scanner.skip_while(blanks)
