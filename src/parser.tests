@@ -56,6 +56,10 @@ test "a group has a name, and a length in brackets" {
   expect mistake(`repeat g[n {}`) == `1: expected ']', but found '{'`
 }
 
+test "a bad character doesn't hide a mistake on an earlier line" {
+  expect mistake("a unsigned 8\nb: signed 8 scale 1/60") == "1: expected ':', but found 'unsigned'"
+}
+
 // The operators as README.md lists them. One at a higher level binds more tightly.
 table Binary | spelling: Str | level: Int {
   either     | "or"          | 1
