@@ -1,5 +1,5 @@
 // Returns the layout's mistake as "LINE: MESSAGE".
-fn mistake(source: Str) -> Text {
+fn mistake(source: [u8]) -> Text {
   _ = parse(source) catch problem { return "{problem.line}: {problem.message}" }
   "none"
 }
@@ -58,6 +58,29 @@ test "a group has a name, and a length in brackets" {
 
 test "a bad character doesn't hide a mistake on an earlier line" {
   expect mistake("a unsigned 8\nb: signed 8 scale 1/60") == "1: expected ':', but found 'unsigned'"
+}
+
+// One line for each way that a token can be wrong, and for each part of the grammar.
+fn each_bad_line() -> List<u8> {
+  lines: List<Text> = [
+    "a: signed 2 scale 1/60",
+    `a: signed 2 unit "m`,
+    "a: signed 2 unit \"\u{1b}\"",
+    "# one\rtwo",
+    "if {"-".repeat(1000)}a \{}",
+    "a signed 2",
+    "spare 0",
+    `if a < b < c {}`,
+    `else {}`,
+    `repeat g[] {}`,
+  ]
+  each(lines.map(line => copy line.bytes) + [concat(["# ", [0xb0]])])
+}
+
+test "a layout's first mistake is reported, whatever comes after it" {
+  start = concat([each("ok: signed 1\n", "if 1 \{\n"), each_bad_line(), "\n"])
+  expect mistake(start).starts_with("2: ")
+  expect mistake(start + each_bad_line()) == mistake(start)
 }
 
 // The operators as README.md lists them. One at a higher level binds more tightly.
