@@ -5,9 +5,9 @@ import ./line_breaks
 // A reason to reject a layout.
 pub data Problem { line: Int, message: Text }
 
-pub type Kind = word | number | quoted | symbol | line_end | file_end
+pub type Kind = word | number | quoted | symbol | line_end | file_end | mistake
 
-// The text of a quoted token leaves out the quotes.
+// The text of a quoted token leaves out the quotes, and that of a mistake says what's wrong.
 pub data Token { kind: Kind, text: Text, line: Int }
 
 pub type Tokens { tokens: List<Token>, position: Size = 0 } where position < tokens.size
@@ -24,32 +24,41 @@ const number_bytes = ascii_set_where(byte => word_bytes.has(byte) or byte == '.'
 // Each symbol comes before any shorter one that it starts with.
 const symbols: List<Text> = "== != <= >= < > + - * ( ) [ ] \{ } :".words().map(word => copy word)
 
+// A mistake becomes a token, which no rule of the grammar accepts. So it's only reported if the
+// parser finds none before it.
 pub fn tokenize(source: [u8]) -> Tokens {
   var tokens = List<Token>(), line = 0
   for bytes in (source.strip_prefix("\u{feff}") else source).split('\n') {
     line += 1
-    text = bytes.trim_end().utf8() else fail Problem { line, message: "this line isn't UTF-8" }
-    if line_breaks.has_stray(bytes) {
-      fail Problem { line, message: "this line has a line break that isn't LF or CR LF" }
+    scan_line(bytes, line, edit tokens) catch problem {
+      tokens.push(Token { kind: :mistake, text: problem.message, line })
+      break
     }
-
-    var scanner = scan.new(text)
-    tokens_before = tokens.size
-    scanner.skip_while(blanks)
-    while scanner.peek() is some(first) and first != '#' {
-      if tokens.size - tokens_before == max_tokens_per_line {
-        fail Problem { line, message: "this line has over {max_tokens_per_line} words and symbols" }
-      }
-
-      tokens.push(scan_token(edit scanner, first, line))
-      scanner.skip_while(blanks)
-    }
-
-    tokens.push(Token { kind: :line_end, text: "", line })
   }
 
   tokens.push(Token { kind: :file_end, text: "", line })
   Tokens { tokens }
+}
+
+fn scan_line(bytes: [u8], line: Int, edit tokens: List<Token>) {
+  text = bytes.trim_end().utf8() else fail Problem { line, message: "this line isn't UTF-8" }
+  if line_breaks.has_stray(bytes) {
+    fail Problem { line, message: "this line has a line break that isn't LF or CR LF" }
+  }
+
+  var scanner = scan.new(text)
+  tokens_before = tokens.size
+  scanner.skip_while(blanks)
+  while scanner.peek() is some(first) and first != '#' {
+    if tokens.size - tokens_before == max_tokens_per_line {
+      fail Problem { line, message: "this line has over {max_tokens_per_line} words and symbols" }
+    }
+
+    tokens.push(scan_token(edit scanner, first, line))
+    scanner.skip_while(blanks)
+  }
+
+  tokens.push(Token { kind: :line_end, text: "", line })
 }
 
 fn scan_token(edit scanner: scan.Scanner, first: Char, line: Int) -> Token {
@@ -118,6 +127,7 @@ pub fn Tokens.expected(self, wanted: Str) -> Problem {
     :quoted => "\"{token.text}\""
     :line_end => "the end of the line"
     :file_end => "the end of the file"
+    :mistake => return Problem { line: token.line, message: token.text }
   }
 
   Problem { line: token.line, message: "expected {wanted}, but found {found}" }

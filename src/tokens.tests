@@ -1,6 +1,11 @@
-// Shows each token as LINE:TEXT, and leaves out the ends of lines.
+// Shows each token as LINE:TEXT, and leaves out the ends of lines. Fails if one is a mistake.
 fn listed(source: [u8]) -> Text {
-  tokenize(source).tokens
+  found = tokenize(source).tokens
+  if found.first_where(token => token.kind is :mistake) is some(mistake) {
+    fail Problem { line: mistake.line, message: mistake.text }
+  }
+
+  found
     .filter(token => token.kind is not :line_end | :file_end)
     .map(token => "{token.line}:{token.text}")
     .join(" ")
