@@ -26,3 +26,16 @@ expect_text err 'no such file or folder'
 
 expect_exit 0 "$PROGRAM" --help
 expect_text out usage
+
+# Output that can't be written exits with 2.
+to_full_disk() { "$@" > /dev/full; }
+
+expect_exit 2 to_full_disk "$PROGRAM" check layout
+expect_text err 'the disk is full'
+
+expect_exit 2 to_full_disk "$PROGRAM" --help
+expect_text err 'the disk is full'
+
+echo 07 > messages
+expect_exit 2 to_full_disk "$PROGRAM" decode layout messages
+expect_text err 'the disk is full'
