@@ -6,6 +6,10 @@ import ./layout { Layout }
 import ./output
 import ./report { Reporter }
 
+// All output goes through the one function that fails if any is lost, so that has one exit code.
+claim never uses Console except [io.with_stdout, cli.read]
+claim before cli.read(prints_help: prints) { not prints }
+
 // Checks the layout of a buoy's messages, and decodes them into named readings.
 type Command =
   | check(layout: cli.File)                             // check a layout
