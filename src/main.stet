@@ -20,6 +20,7 @@ Command is cli.Cli
 table Outcome | exit_code: u8 {
   success     | 0
   damaged     | 1
+  misused     | 2
   io_failed   | 2
   rejected    | 3
 }
@@ -87,7 +88,7 @@ fn run(command: Command) -> Outcome {
   match command {
     :check(layout_file) => {
       if load_layout(layout_file) is none { return :rejected }
-      Console.print("the layout is valid")
+      print_line("the layout is valid")
       :success
     }
     :decode(layout_file, messages_file) => {
@@ -97,8 +98,26 @@ fn run(command: Command) -> Outcome {
   }
 }
 
+fn print_line(text: Str) { io.with_stdout(print => print("{text}\n")) }
+
+fn run_command_line() -> Outcome {
+  command = cli.read<Command>("buoy", prints_help: false) catch stop {
+    if stop.reason is not :help {
+      Log.line("buoy: {stop} (see --help)")
+      return :misused
+    }
+
+    for line in stop.help { print_line(line) }
+    return :success
+  }
+
+  run(command)
+}
+
 fn main() -> u8 {
-  command = cli.read<Command>("buoy") catch e { return cli.report(e) }
-  outcome = run(command) catch e { return io.report(Outcome.io_failed.exit_code, "buoy: {e}") }
+  outcome = run_command_line() catch e {
+    return io.report(Outcome.io_failed.exit_code, "buoy: {e}")
+  }
+
   outcome.exit_code
 }

@@ -34,7 +34,8 @@ test "a missing file or a wrong command exits with 2" with scenarios {
       == CommandResult { exit_code: 2, stderr: "buoy: \"x\": no such file or folder\n" }
     expect run_command("decode layout x")
       == CommandResult { exit_code: 2, stderr: "buoy: \"x\": no such file or folder\n" }
-    expect run_command("").exit_code == 2
+    expect run_command("")
+      == CommandResult { exit_code: 2, stderr: "buoy: a command is needed (see --help)\n" }
     expect run_command("--help").stdout.contains("usage")
   })
 }
