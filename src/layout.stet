@@ -13,6 +13,9 @@ pub data Rejected { problems: List<Problem> }
 
 pub fn load(source: [u8]) -> Layout {
   claim if succeeds { parser.parse(source) returns items and result.items == items }
+  claim if succeeds {
+    not result.items.is_empty() and names.find_clashes(result.items).is_empty()
+  }
 
   // Every line that uses a field which some path hasn't read is named.
   claim if parser.parse(source) returns items and fails rejected {

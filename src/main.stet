@@ -27,6 +27,10 @@ table Outcome | exit_code: u8 {
 
 // Reports each problem in the form that editors can jump to, and returns none if there are any.
 fn load_layout(file: cli.File) -> Layout? {
+  // The layout is all that the named file holds.
+  claim before io.read(path, _) { identical(path, file.path()) }
+  claim before layout.load(loaded) { last io.read returned contents and loaded == contents }
+
   source = io.read(file.path())
   layout.load(source) catch rejected {
     for problem in rejected.problems {
@@ -43,6 +47,14 @@ spec fn has_met_damage(checked: Layout) -> Bool {
 
 // No damage is among this function's failures, so none can stop it.
 fn decode_file(checked: Layout, file: cli.FileOrDash) -> Outcome fails io.Error {
+  // It starts at the top of the named file, and decodes by the given layout.
+  claim before io.reader_or_stdin(path) { identical(path, file.path()) }
+  claim before io.Reader.each_line(reader, _, _) {
+    any io.reader_or_stdin returned opened { identical(reader, opened) }
+  }
+
+  claim before Reporter.report_line(_, used, _) { used.items == checked.items }
+
   // It gets to the end of the file, and prints each line's report before it goes on to the next.
   claim if succeeds { io.Reader.each_line returned _ }
   claim before Stdout.write(data) {
@@ -84,6 +96,23 @@ fn decode_file(checked: Layout, file: cli.FileOrDash) -> Outcome fails io.Error 
 fn run(command: Command) -> Outcome {
   claim before decode_file(_, _) { layout.load returned _ and layout.load never failed }
   claim if succeeds { (result is :rejected) == (layout.load failed _) }
+
+  // Every command checks its layout. If that passes, `decode` decodes its file by it.
+  claim if succeeds { layout.load called }
+  claim before load_layout(file) {
+    command is :check(named) | :decode(named, _) and identical(file, named)
+  }
+
+  claim before decode_file(used, file) {
+    last layout.load returned loaded
+      and used.items == loaded.items
+      and command is :decode(_, named)
+      and identical(file, named)
+  }
+
+  claim if succeeds and command is :decode(_, _) and result is not :rejected {
+    last decode_file returned outcome and result == outcome
+  }
 
   match command {
     :check(layout_file) => {
