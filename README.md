@@ -84,9 +84,9 @@ twice on one path. Both branches of an `if` may use the same name, and the names
 free again after it.
 
 A condition or a length is made of decimal numbers, fields' names, parentheses and these operators,
-from the tightest to the loosest: `* div mod`, `+ -`, `== != < <= > >=`, `not`, `and`, `or`. `div`
-rounds down. A name stands for the field's reading, **after** its scale and offset. A condition
-holds if it isn't zero.
+from the tightest to the loosest: a leading `-`, `* div mod`, `+ -`, `== != < <= > >=`, `not`, `and`,
+`or`. `div` rounds down, so `-7 div 2` is -4. A name stands for the field's reading, **after** its
+scale and offset. A condition holds if it isn't zero.
 
 **A condition or a length may only use fields that are read on every path to it.** A field that's
 read in every branch of an `if` can be used afterward. One that's read in just some can't:
@@ -116,12 +116,14 @@ A field inside a group can be used later in the same round of that group, and no
 - A length or a condition sees the latest reading of each field that it names, and that field has
   always been read. It never sees another message's, or an earlier round's. Its arithmetic and
   comparisons are exact.
-- If a whole message loses its end, and with it any bit that the layout reads or skips, it's damaged
-  because it ends early. Losing its end never gives it other readings.
+- If a whole message loses its last bytes, and with them any bit that the layout reads or skips, it's
+  damaged because it ends early. Losing them never gives it other readings. But one that loses all
+  of its bytes is a blank line, and isn't reported.
 - After its heading, the text for a message depends only on the layout and its own line of hex. It's
   all of its readings, or else why it's damaged and none of them.
-- Each line of the file is reported once, and printed before the next, whatever was damaged before
-  it. Nothing else goes to standard output meanwhile.
+- `decode` uses the whole of both files that it's given. Each line that isn't blank or a comment is
+  reported once, and printed before the next, whatever was damaged before it. Nothing else goes to
+  standard output meanwhile.
 - Decoding a message always ends. Neither that nor wording its report can crash, apart from the
   limits below.
 
@@ -139,10 +141,10 @@ A field inside a group can be used later in the same round of that group, and no
 **Checked at run time:** the limits on a layout's nesting and the length of its lines, which keep
 decoding within the stack.
 
-**Only tested:** the rest of parsing a layout, including precedence and line numbers; finding names
-that clash; the wording, order and printing of a layout's problems; that the numbers in the headings
-count up from 1 through a file; the count of damaged messages; the exit codes; and that a huge count
-ends quickly.
+**Only tested:** the rest of parsing a layout, including precedence, line breaks and line numbers;
+finding names that clash; the wording, order and printing of a layout's problems; that the numbers
+in the headings count up from 1 through a file; the count of damaged messages; the command line and
+the exit codes; and that a huge count ends quickly.
 
 The tests compare the layout's checks with a model that follows each path, and parse generated
 expressions back to their trees. They also pack values into generated layouts, with code that
