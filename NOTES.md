@@ -1,22 +1,7 @@
 # Notes
 
 ## Open questions
-- **Is a message damaged if it has whole bytes left over after the layout ends?** The spec only
-  speaks of messages that end early, and some transmitters pad to a fixed size. So it decodes, and
-  its heading says how many bytes weren't read. But if a lost line end joins two messages, that's
-  the only sign of the second, and the exit code is 0.
-- **Is a path "possible" if its conditions contradict each other?** Every way through the branches
-  counts as possible. So a count that's read under `if mode == 1` can't be used under a second
-  `if mode == 1`, and its name can't be declared again under a separate `if mode == 2`.
-- **Should a lone CR end a line?** Some serial captures use it. But a CR that's noise would split a
-  message, and its second half could decode to false readings. So the line is reported as damaged,
-  and such a capture has to go through `tr '\r' '\n'` first.
-- **Is a blank line a message that lost all of its bytes?** It's taken as spacing, so such a message
-  isn't reported.
-- **Should a message or a field have a size limit?** The spec gives none, so there's none. But each
-  reading takes about 270 bytes until its message ends, so a 1 MB message of 1-bit fields takes 1 GB,
-  and running out of memory would stop the later messages. A field or a count that's millions of bits
-  wide takes seconds or more, growing with the square of its width.
+None.
 
 ## Rules that must always hold
 1. A layout is rejected before any decoding, with the line named, if a length or a condition uses a
@@ -28,8 +13,17 @@
 5. A message that ends early is reported as damaged, and none of its readings are printed.
 6. A damaged message never stops the others from decoding, or changes their readings.
 7. No count in a message, however large, can make the command hang.
+8. In a table, a field's cell is exactly the reading that `decode` prints for that field, unit,
+   message and round, and is empty exactly when there's none. Nothing is carried over from another
+   message or round.
+9. In a table, every message has at least one row, every reading with a column appears, and every
+   row has as many cells as there are headings.
 
 ## Other rules
+- A message with whole bytes left over is ok, and its status says how many weren't read.
+- Every way through the branches counts as possible, even if its conditions contradict each other.
+  So a count that's read under `if mode == 1` can't be used under a second `if mode == 1`.
+- A message or a field has no size limit.
 - A reading has as many decimal places as its scale or its offset was written with, whichever has
   more. A scale is a decimal, so one such as 1/60 can only be approximated.
 - A layout with no items is rejected. So is one that isn't UTF-8.
@@ -40,3 +34,6 @@
   its items may nest at most 1,000 deep. Each `else if` counts as a level.
 - Readings and reports of damage go to standard output, in the order of the messages. A layout's
   problems and the number of damaged messages go to standard error.
+- `table` checks the layout, then GROUP, and then opens the messages. If any of those fails, it
+  prints no headings.
+- For an unknown GROUP, each of the layout's groups is listed once, in the order of the layout's text.
