@@ -28,26 +28,37 @@ pub spec fn is_damaged(items: [Item], line: [u8]) -> Bool {
 
 // What follows a message's heading.
 pub spec fn verdict(items: [Item], line: [u8]) -> List<u8> {
-  if is_broken(line) {
-    return "damaged: it has a line break that isn't LF or CR LF\n"
-  }
+  status(items, line) + "\n" + readings(items, line).flat_map(reading_line)
+}
+
+pub spec fn status(items: [Item], line: [u8]) -> List<u8> {
+  if is_broken(line) { return "damaged: it has a line break that isn't LF or CR LF" }
 
   digits = digits_in(line)
-  message = codec.hex_decoded(digits) else return "damaged: " + hex_fault(digits) + "\n"
+  message = codec.hex_decoded(digits) else return "damaged: " + hex_fault(digits)
   match meaning.of_message(message, items) {
-    :whole(end) => whole_verdict(end.readings, (8 * message.size - end.position) / 8)
-    :damaged(fault) => "damaged: " + reason(fault) + "\n"
+    :whole(end) => whole_status((8 * message.size - end.position) / 8)
+    :damaged(fault) => "damaged: " + reason(fault)
   }
 }
 
-pub spec fn whole_verdict(readings: [Entry], unread_bytes: Int) -> List<u8> {
+pub spec fn readings(items: [Item], line: [u8]) -> List<Entry> {
+  claim if is_damaged(items, line) { result.is_empty() }
+
+  if is_broken(line) { return [] }
+  message = codec.hex_decoded(digits_in(line)) else return []
+  :whole(end) = meaning.of_message(message, items) else return []
+  end.readings
+}
+
+pub spec fn whole_status(unread_bytes: Int) -> List<u8> {
   note = if unread_bytes > 0 {
     ", with " + counted(unread_bytes, "byte") + " left unread"
   } else {
     []
   }
 
-  "ok" + note + "\n" + readings.flat_map(reading_line)
+  "ok" + note
 }
 
 pub spec fn reading_line(reading: Entry) -> List<u8> {

@@ -1,6 +1,6 @@
-// Turns the lines of a file of messages into the text that's printed for them.
+// Turns the lines of a file of messages into messages, and into the text that `decode` prints.
 import codec
-import ./decoder { Damage, Decoded }
+import ./decoder { Damage, Reading }
 import ./layout { Layout }
 import ./line_breaks
 import ./number
@@ -13,14 +13,16 @@ pub type Reporter {
   pub readonly damaged: Int = 0,
 }
 
+// A damaged message has no readings, and its status says why.
+pub data Message { number: Int, line: Int, status: Text, readings: List<Reading> = [] }
+
 type BadHex = stray_break | not_a_digit | half_a_byte
 
 pub fn Reporter.new() -> Reporter { Reporter {} }
 
 // Returns what to print for the file's next line, which is nothing for a blank line or a comment.
 pub fn Reporter.report_line(edit self, layout: Layout, line: [u8]) -> Text {
-  // Besides the decoder's exceptions, the counts here would overflow after 2^63 lines.
-  claim never panics except ["deep recursion", number.Number.times, Reporter.report_line]
+  claim never panics except ["deep recursion", number.Number.times, Reporter.read_line]
 
   spec is_message = output.is_message(line)
   claim @lines == old @lines + 1
@@ -32,14 +34,33 @@ pub fn Reporter.report_line(edit self, layout: Layout, line: [u8]) -> Text {
     result == ""
   }
 
+  message = @read_line(layout, line) else return ""
+  "message {message.number} (line {message.line}): {describe_message(message)}"
+}
+
+// Decodes and counts the file's next line. Returns none for a blank line or a comment.
+pub fn Reporter.read_line(edit self, layout: Layout, line: [u8]) -> Message? {
+  // Besides the decoder's exceptions, the counts here would overflow after 2^63 lines.
+  claim never panics except ["deep recursion", number.Number.times, Reporter.read_line]
+
+  claim @lines == old @lines + 1
+  claim @messages == old @messages + Int(output.is_message(line))
+  claim @damaged == old @damaged + Int(output.is_damaged(layout.items, line))
+  claim (result is not none) == output.is_message(line)
+  claim if result is some(message) {
+    message.number == @messages
+      and message.line == @lines
+      and message.status == output.status(layout.items, line)
+      and decoder.entries(message.readings) == output.readings(layout.items, line)
+  }
+
   @lines += 1
   digits = line.cut('#').0.filter(byte => byte is not ' ' | '\t')
   prove digits == output.digits_in(line)
   has_stray_break = line_breaks.has_stray(line)
-  if digits.is_empty() and not has_stray_break { return "" }
+  if digits.is_empty() and not has_stray_break { return none }
 
   @messages += 1
-  heading = "message {@messages} (line {@lines})"
   decoded = {
     if has_stray_break { fail BadHex.stray_break }
     decoder.decode(layout, parse_hex(digits))
@@ -52,10 +73,11 @@ pub fn Reporter.report_line(edit self, layout: Layout, line: [u8]) -> Text {
       Damage(damage) => describe_damage(damage)
     }
 
-    return "{heading}: damaged: {reason}\n"
+    return Message { number: @messages, line: @lines, status: "damaged: {reason}" }
   }
 
-  "{heading}: {describe_readings(decoded)}"
+  status = describe_whole(decoded.unread_bytes)
+  Message { number: @messages, line: @lines, status, readings: take decoded.readings }
 }
 
 fn parse_hex(digits: [u8]) -> List<u8> {
@@ -63,19 +85,14 @@ fn parse_hex(digits: [u8]) -> List<u8> {
   codec.from_hex(digits) else fail BadHex.half_a_byte
 }
 
-fn describe_readings(decoded: Decoded) -> Text {
-  claim result == output.whole_verdict(decoder.entries(decoded.readings), decoded.unread_bytes)
+fn describe_message(message: Message) -> Text {
+  spec readings = decoder.entries(message.readings)
+  claim result == message.status + "\n" + readings.flat_map(output.reading_line)
 
-  var text = "ok"
-  if decoded.unread_bytes > 0 {
-    text.add(", with {decoded.unread_bytes.with_noun("byte", "bytes")} left unread")
-  }
-
-  text.add("\n")
+  var text = "{message.status}\n"
   spec heading = text
-  for at, reading in decoded.readings {
-    invariant text
-      == heading + decoder.entries(decoded.readings)[..at].flat_map(output.reading_line)
+  for at, reading in message.readings {
+    invariant text == heading + readings[..at].flat_map(output.reading_line)
 
     text.add("  {reading.name} = {reading.value}")
     if not reading.unit.is_empty() { text.add(" {reading.unit}") }
@@ -83,6 +100,13 @@ fn describe_readings(decoded: Decoded) -> Text {
   }
 
   text
+}
+
+fn describe_whole(unread_bytes: Int) -> Text {
+  claim result == output.whole_status(unread_bytes)
+
+  if unread_bytes <= 0 { return "ok" }
+  "ok, with {unread_bytes.with_noun("byte", "bytes")} left unread"
 }
 
 fn describe_damage(damage: Damage) -> Text {
