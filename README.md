@@ -1,11 +1,12 @@
 # buoy
 
 `buoy` checks a description of an ocean buoy's message, and then uses it to decode a file of
-messages into named readings.
+messages into named readings, as text or as a CSV table.
 
     stet build -o tmp/buoy
     tmp/buoy check examples/drifter.layout
     tmp/buoy decode examples/drifter.layout examples/drifter.hex
+    tmp/buoy table examples/drifter.layout examples/drifter.hex --group profile
 
 That layout is:
 
@@ -51,7 +52,7 @@ And `decode` prints:
 |-|-|
 | 0 | The layout is valid, and every message decoded. |
 | 1 | Some messages were damaged. The others decoded. |
-| 2 | The command line is wrong, a file can't be read, or the output can't be written. |
+| 2 | The command line is wrong or names no such group, a file can't be read, or the output can't be written. |
 | 3 | The layout was rejected, and nothing was decoded. |
 
 ## Messages
@@ -67,6 +68,32 @@ fields are two's complement. Spare bits and the bits that fill up the last byte 
 A message is damaged if it ends early, isn't whole bytes of hex, gives a group a length that's
 negative or has a fraction, or causes a division by zero. It gets one line that says why, and no
 readings.
+
+## Tables
+`buoy table LAYOUT MESSAGES [--group GROUP]` prints CSV. It checks the layout, reads the messages,
+counts damage and exits as `decode` does. With `--group profile`, the example above gives:
+
+    message number,line number,message status,station,latitude (deg),pressure (hPa),has_wind,wind_speed (m/s),levels,profile round,profile.depth (m),profile.temperature (°C)
+    1,2,ok,2041,-62.37,987.2,1,12.25,2,1,0.5,-1.72
+    1,2,ok,2041,-62.37,987.2,1,12.25,2,2,25.0,0.35
+    2,3,"damaged: it ends early: profile[2].depth needs 9 bits, with 6 left",,,,,,,,,
+    3,4,ok,2042,48.10,1013.2,0,,0,,,
+
+GROUP is a group's full name without indexes, such as `cast.level` for `level` inside `cast`. Groups
+with the same full name in different branches count as one. GROUP and the groups around it are the
+*chosen* ones. Other groups are decoded, and can damage a message, but aren't shown.
+
+- **Columns** depend only on the layout and GROUP. After the first three, and in the layout's order,
+  each chosen group has one for its round's number, and so has each field that's outside all groups
+  or whose nearest group is chosen. Fields with the same full name and unit share a column.
+- **Rows.** Each round of GROUP has one, which also holds the readings of the rounds around it and of
+  the message. A round only counts if there's a reading somewhere within it, shown or not. A message,
+  or a counted round of an outer chosen group, that gets no row this way has one with the inner cells
+  empty. A damaged message has one row, with only its first three cells filled.
+- **Cells** hold the status and the readings as `decode` writes them, without units. A field that
+  wasn't read is empty. A cell or a heading is only quoted if it holds a comma or a double quote.
+
+Lines end in LF. Each message's rows are printed before the next is decoded.
 
 ## Layouts
 Write one item on each line, in the order of the bits. `#` starts a comment.

@@ -1,10 +1,13 @@
 // The `buoy` command. This is the only module that reads files or prints.
 import cli
+import csv
 import io
 import system
+import ./columns { Columns, NoSuchGroup }
 import ./layout { Layout }
 import ./output
 import ./report { Reporter }
+import ./sheet { Sheet }
 
 // All output goes through the one function that fails if any is lost, so that has one exit code.
 claim never uses Console except [io.with_stdout, cli.read]
@@ -12,10 +15,16 @@ claim before cli.read(prints_help: prints) { not prints }
 
 // Checks the layout of a buoy's messages, and decodes them into named readings.
 type Command =
-  | check(layout: cli.File)                             // check a layout
+  | check(layout: cli.File)  // check a layout
   | decode(layout: cli.File, messages: cli.FileOrDash)  // decode hex messages, one on each line
+  | table(layout: cli.File, messages: cli.FileOrDash, TableOptions)  // decode them into CSV
+
+data TableOptions {
+  group: Text?,  // give each round of this group a row, as in cast.level
+}
 
 Command is cli.Cli
+TableOptions is cli.Cli { group as "--group GROUP" }
 
 table Outcome | exit_code: u8 {
   success     | 0
@@ -87,10 +96,42 @@ fn decode_file(checked: Layout, file: cli.FileOrDash) -> Outcome fails io.Error 
     })
   })
 
+  report_damage(reporter)
+}
+
+fn tabulate_file(checked: Layout, shown: Columns, file: cli.FileOrDash) -> Outcome fails io.Error {
+  var reporter = Reporter.new()
+  io.with_stdout(print => {
+    input = io.reader_or_stdin(file.path())
+    print(csv_line(shown.headings()))
+    input.each_line(line => {
+      message = reporter.read_line(checked, line) else return
+      laid_out = Sheet.of(shown, message)
+      for row in laid_out.rows { print(csv_line(laid_out.cells(row))) }
+    })
+  })
+
+  report_damage(reporter)
+}
+
+fn csv_line(cells: [Text]) -> Text {
+  var line = ""
+  csv.add_exact_row(edit line, cells, ',', line_ending: :lf)
+  line
+}
+
+fn report_damage(reporter: Reporter) -> Outcome {
   if reporter.damaged == 0 { return :success }
 
   Log.line("buoy: damaged messages: {reporter.damaged} of {reporter.messages}")
   :damaged
+}
+
+fn report_no_such_group(unknown: NoSuchGroup) {
+  known = if unknown.known.is_empty() { "no groups" } else { unknown.known.join(", ") }
+  Log.line(
+    system.unquoted_line("buoy: no group is named '{unknown.group}' (the layout has {known})")
+  )
 }
 
 fn run(command: Command) -> Outcome {
@@ -100,7 +141,7 @@ fn run(command: Command) -> Outcome {
   // Every command checks its layout. If that passes, `decode` decodes its file by it.
   claim if succeeds { layout.load called }
   claim before load_layout(file) {
-    command is :check(named) | :decode(named, _) and identical(file, named)
+    command is :check(named) | :decode(named, _) | :table(named, _, _) and identical(file, named)
   }
 
   claim before decode_file(used, file) {
@@ -123,6 +164,15 @@ fn run(command: Command) -> Outcome {
     :decode(layout_file, messages_file) => {
       checked = load_layout(layout_file) else return :rejected
       decode_file(checked, messages_file)
+    }
+    :table(layout_file, messages_file, options) => {
+      checked = load_layout(layout_file) else return :rejected
+      shown = Columns.of(checked.items, options.group) catch unknown {
+        report_no_such_group(unknown)
+        return :misused
+      }
+
+      tabulate_file(checked, shown, messages_file)
     }
   }
 }

@@ -39,3 +39,6 @@ expect_text err 'the disk is full'
 echo 07 > messages
 expect_exit 2 to_full_disk "$PROGRAM" decode layout messages
 expect_text err 'the disk is full'
+
+expect_exit 2 to_full_disk "$PROGRAM" table layout messages
+expect_text err 'the disk is full'
