@@ -2,11 +2,15 @@
 // the program. Scales, offsets and readings are in hundredths.
 import random
 
-data Field { name: Text, is_signed: Bool, width: Int, scale: Int, offset: Int }
+pub data Field { name: Text, is_signed: Bool, width: Int, scale: Int, offset: Int }
+
+const units: List<Text> = ["m", "", "kn, gust"]
+
+pub fn Field.unit(self) -> Text { units[@width % units.size] }
 
 // A choice tests whether a field is below a limit. A group's length is a count's own reading, or
 // any other field's `div 1 mod 3`.
-type Part =
+pub type Part =
   | field(Field)
   | spare(width: Int)
   | choice(tested: Usable, limit: Int, then: List<Part>, otherwise: List<Part>)
@@ -16,13 +20,13 @@ type Part =
 pub type Feature = signed | scaled | from_outer_block | from_both_branches
 
 // A field that every path has read. A count's reading is always whole, and from 0 to 4.
-data Usable { name: Text, is_count: Bool, features: Set<Feature> }
+pub data Usable { name: Text, is_count: Bool, features: Set<Feature> }
 
 // Fields are numbered along each path, so two branches use the same names, and a group's names come
 // up again after it.
 data Scope { usable: List<Usable> = [], names: Int = 0 }
 
-pub type Design { parts: List<Part> }
+pub type Design { pub readonly parts: List<Part> }
 
 pub fn Design.random(edit rng: random.Rng) -> Design {
   var scope = Scope {}
@@ -110,9 +114,11 @@ fn source_of(parts: [Part]) -> Text {
   var text = ""
   for part in parts {
     text.add(match part {
-      :field(field) =>
-        "{field.name}: {if field.is_signed { "signed" } else { "unsigned" }} {field.width} "
-          + "scale {hundredths(field.scale)} offset {hundredths(field.offset)}\n"
+      :field(
+        field
+      ) => "{field.name}: {if field.is_signed { "signed" } else { "unsigned" }} {field.width} "
+        + "scale {hundredths(field.scale)} offset {hundredths(field.offset)}"
+        + if field.unit().is_empty() { "\n" } else { " unit \"{field.unit()}\"\n" }
       :spare(width) => "spare {width}\n"
       :choice(tested, limit, then, otherwise) =>
         "if {tested.name} < {hundredths(limit)} \{\n{source_of(then)}} else \{\n"
@@ -129,17 +135,28 @@ fn source_of(parts: [Part]) -> Text {
 // The bits of one field or one `spare`.
 data Span { name: Text, start: Int, width: Int }
 
+// What was sent in a whole message or in one round: its own readings, and the rounds just inside
+// it.
+pub data Sent {
+  group: Text = "",
+  round: Int = 0,
+  readings: List<(Field, Text)> = [],
+  inner: List<Sent> = [],
+}
+
 pub type Message {
   bits: Text = "",  // a "0" or a "1" for each
   spans: List<Span> = [],
   pub readonly readings: Text = "",  // as the command should print them
+  pub readonly sent: Sent = Sent {},
   pub readonly condition_features: Set<Feature> = Set(),
   pub readonly count_features: Set<Feature> = Set(),
 }
 
 pub fn Design.random_message(self, edit rng: random.Rng) -> Message {
-  var message = Message {}, values = Map<Text, i128>()
-  message.send(edit rng, @parts, "", edit values)
+  var message = Message {}, values = Map<Text, i128>(), sent = Sent {}
+  message.send(edit rng, @parts, "", edit values, edit sent)
+  message.sent = sent
   message
 }
 
@@ -177,6 +194,7 @@ fn Message.send(
   parts: [Part],
   prefix: Str,
   edit values: Map<Text, i128>,
+  edit sent: Sent,
 ) {
   for part in parts {
     match part {
@@ -184,19 +202,23 @@ fn Message.send(
         name = "{prefix}{field.name}"
         stored = @send_integer(edit rng, name, field.width, field.is_signed)
         values[field.name] = stored * field.scale + field.offset
-        @readings.add("  {name} = {hundredths(values[field.name])}\n")
+        reading = hundredths(values[field.name])
+        @readings.add("  {name} = {reading} {field.unit()}".trim_end() + "\n")
+        sent.readings.push((field, reading))
       }
       :spare(width) => _ = @send_integer(edit rng, "{prefix}spare", width, false)
       :choice(tested, limit, then, otherwise) => {
         @condition_features.add_all(tested.features)
         branch = if values[tested.name] < limit { then[..] } else { otherwise[..] }
-        @send(edit rng, branch, prefix, edit values)
+        @send(edit rng, branch, prefix, edit values, edit sent)
       }
       :group(name, length, body) => {
         whole = values[length.name].floor_div(100)
         if length.is_count { @count_features.add_all(length.features) }
         for round in 1..=Int(if length.is_count { whole } else { whole.floor_mod(3) }) {
-          @send(edit rng, body, "{prefix}{name}[{round}].", edit values)
+          var inner = Sent { group: name, round }
+          @send(edit rng, body, "{prefix}{name}[{round}].", edit values, edit inner)
+          sent.inner.push(inner)
         }
       }
     }

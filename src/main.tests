@@ -2,6 +2,7 @@
 import random
 import server/scenarios { CommandResult, run_command, start_command, write_file }
 import ./made_up { Design }
+import ./table_model
 
 // Runs a test's commands on a machine that has this layout in the file "layout".
 fn with_layout(source: Str, scene: fn()) {
@@ -131,29 +132,34 @@ test "a comment may hold other text, and end in a spare CR" with scenarios {
 type Fate = whole | padded | cut | garbled | lost | commented_out
 type Fates = List<Fate> where it.size <= 20
 
+// Returns the message's line in the file, and its status if it should be reported.
+fn arrival(edit rng: random.Rng, message: made_up.Message, fate: Fate) -> (Text, Text?) {
+  hex = message.hex()
+  cut = 1 + rng.below(hex.size - 1)
+  match fate {
+    :whole => (hex, "ok")
+    :padded => ("{hex}a5", "ok, with 1 byte left unread")
+    :cut => (hex[..cut], "damaged: {message.damage_if_cut(cut)}")
+    :garbled =>
+      ("{hex[..cut]}?{hex[cut + 1..]}", "damaged: it has a character that isn't a hex digit")
+    :lost => ("", none)
+    :commented_out => ("#{hex}", none)
+  }
+}
+
 test "whole and damaged messages can come in any order" (seed: u64, fates: Fates) with scenarios {
   var rng = random.new(seed), input = "", stdout = "", messages = 0, damaged = 0
   design = Design.random(edit rng)
   for at, fate in fates {
     message = design.random_message(edit rng)
-    hex = message.hex()
-    cut = 1 + rng.below(hex.size - 1)
-    (line, report): (Text, Text?) = match fate {
-      :whole => (hex, "ok\n{message.readings}")
-      :padded => ("{hex}a5", "ok, with 1 byte left unread\n{message.readings}")
-      :cut => (hex[..cut], "damaged: {message.damage_if_cut(cut)}\n")
-      :garbled =>
-        ("{hex[..cut]}?{hex[cut + 1..]}", "damaged: it has a character that isn't a hex digit\n")
-      :lost => ("", none)
-      :commented_out => ("#{hex}", none)
-    }
-
+    (line, status) = arrival(edit rng, message, fate)
     input.add("{line}\n")
-    if report is some(text) {
+    if status is some(text) {
       messages += 1
-      stdout.add("message {messages} (line {at + 1}): {text}")
+      stdout.add("message {messages} (line {at + 1}): {text}\n")
     }
 
+    if fate is :whole | :padded { stdout.add(message.readings) }
     if fate is :cut | :garbled { damaged += 1 }
   }
 
@@ -426,5 +432,40 @@ test "table prints no headings if the messages are missing or the layout is reje
     write_file("layout", "repeat g[n] \{ x: signed 8 }\n")
     expect run_command("table layout - --group other", input: "00\n")
       == CommandResult { exit_code: 3, stderr: "layout:1: no field is named 'n'\n" }
+  })
+}
+
+test "a table of any group holds just what the buoy sent" (seed: u64, fates: Fates) with scenarios {
+  var rng = random.new(seed), design = Design.random(edit rng)
+
+  // Few designs have nested groups, so half of the runs wait for one that does.
+  wants_nesting = rng.below(2) == 0
+  while wants_nesting and not table_model.groups(design).any(name => name.has('.')) {
+    design = Design.random(edit rng)
+  }
+
+  group = try rng.choice(table_model.groups(design))
+  headings = table_model.headings(design, group)
+  var input = "", stdout = table_model.line(headings), messages = 0
+  for at, fate in fates {
+    message = design.random_message(edit rng)
+    (line, status) = arrival(edit rng, message, fate)
+    input.add("{line}\n")
+    var first = Map<Text, Text>()
+    first["message status"] = status else continue
+    messages += 1
+    first["message number"] = "{messages}"
+    first["line number"] = "{at + 1}"
+    sent = if fate is :cut | :garbled { made_up.Sent {} } else { message.sent }
+    for row in table_model.rows(sent, "", group, first) {
+      stdout.add(table_model.line(headings.map(heading => row.get(heading) else "")))
+    }
+  }
+
+  option = if group == "" { "" } else { " --group {group}" }
+  with_layout(design.source(), () => {
+    decoded = run_command("decode layout -", input: input)
+    expect run_command("table layout -{option}", input: input)
+      == CommandResult { ..decoded, stdout }
   })
 }
