@@ -42,3 +42,9 @@ expect_text err 'the disk is full'
 
 expect_exit 2 to_full_disk "$PROGRAM" table layout messages
 expect_text err 'the disk is full'
+
+# A message's row comes out while the input is still open. If it didn't, each end would wait for the
+# other until the timeout.
+mkfifo rows
+{ echo 07; head -n 2 rows > out; true; } | timeout 30 "$PROGRAM" table layout - > rows
+expect_text out '1,1,ok,7'

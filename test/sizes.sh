@@ -66,3 +66,35 @@ awk 'BEGIN {
 }' > layout
 echo d0 | "$PROGRAM" decode layout - > out
 expect_last_line '  x = -3'
+
+# A table of one message with 400,000 rows, each of which needs the message's last reading.
+printf 'n: unsigned 32\nrepeat g[n] { x: signed 2 }\nlast: unsigned 8\n' > layout
+awk 'BEGIN { printf "%08x", 400000; for (i = 0; i < 100000; i++) printf "1e"; print "07" }' > messages
+awk 'BEGIN {
+  split("0 1 -1 -2", x)
+  print "message number,line number,message status,n,g round,g.x,last"
+  for (i = 0; i < 400000; i++) printf "1,1,ok,400000,%d,%d,7\n", i + 1, x[i % 4 + 1]
+}' > expected
+timeout 60 "$PROGRAM" table layout messages --group g > out
+cmp expected out
+
+# A table of groups with huge counts, whose rounds read nothing.
+printf 'n: unsigned 64\nrepeat a[n] { repeat b[n * n] { if n == 0 { x: signed 8 } } }\n' > layout
+echo ffffffffffffffff | timeout 60 "$PROGRAM" table layout - --group a.b > out
+expect_last_line '1,1,ok,18446744073709551615,,,'
+
+# A table of the deepest group.
+awk 'BEGIN {
+  for (i = 0; i < 999; i++) print "repeat g[1] {"
+  print "x: signed 8"
+  for (i = 0; i < 999; i++) print "}"
+}' > layout
+deepest=$(awk 'BEGIN { for (i = 0; i < 998; i++) printf "g."; print "g" }')
+echo fd | "$PROGRAM" table layout - --group "$deepest" > out
+expect_last_line "1,1,ok,$(echo "$deepest" | tr g. 1,),-3"
+
+# However long the list of groups is, it isn't cut short.
+code=0
+"$PROGRAM" table layout messages --group other 2> err || code=$?
+[ "$code" = 2 ]
+grep -qF ", $deepest)" err
