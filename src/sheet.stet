@@ -6,11 +6,9 @@ import ./columns { Column, Columns }
 import ./decoder { Reading }
 import ./report { Message }
 
-// One round of a chosen group, with its number as `decode` writes it.
-pub data Round { group: Text, number: Text }
-
-// A row is known by the rounds that it's in, from the outermost.
-pub type Row = List<Round>
+// A row is known by its round in each chosen group, from the outermost, as `decode` writes their
+// numbers. One whose inner cells are empty has fewer rounds than there are chosen groups.
+pub type Row = List<Text>
 
 // A row's cells are only made when they're asked for, since each row repeats the outer readings.
 pub type Sheet {
@@ -49,7 +47,7 @@ fn find_rows(readings: [Reading], chosen: [Text]) -> List<Row> {
   rows
 }
 
-fn is_within(inner: [Round], outer: [Round]) -> Bool { inner.first_items(outer.size) == outer }
+fn is_within(inner: [Text], outer: [Text]) -> Bool { inner.first_items(outer.size) == outer }
 
 // The rounds of chosen groups that a name such as "cast[1].level[2].depth" starts with.
 fn rounds_in(name: Str, chosen: [Text]) -> Row {
@@ -57,30 +55,30 @@ fn rounds_in(name: Str, chosen: [Text]) -> Row {
   for group in chosen {
     inside = rest.strip_prefix("{group}[") else break
     (number, some(after)) = inside.cut_text("].") else break
-    rounds.push(Round { group, number })
+    rounds.push(number)
     rest = after
   }
 
   rounds
 }
 
-fn name_in(rounds: [Round], field: Str) -> Text {
+fn name_in(chosen: [Text], rounds: [Text], field: Str) -> Text {
   var name = ""
-  for round in rounds { name.add("{round.group}[{round.number}].") }
+  for depth, round in rounds { name.add("{chosen[depth]}[{round}].") }
   name + field
 }
 
-pub fn Sheet.cells(self, row: [Round]) -> List<Text> {
+pub fn Sheet.cells(self, row: [Text]) -> List<Text> {
   first: List<Text> = ["{@message.number}", "{@message.line}", @message.status]
   first + @columns.list.map(column => @cell(row, column))
 }
 
-fn Sheet.cell(self, row: [Round], column: Column) -> Text {
+fn Sheet.cell(self, row: [Text], column: Column) -> Text {
   match column.content {
-    :round => row.get(column.depth)?.number else ""
+    :round => row.get(column.depth) else ""
     :field(field, unit) => {
       if column.depth > row.size { return "" }
-      @values.get((name_in(row[..column.depth], field), unit)) else ""
+      @values.get((name_in(@columns.chosen, row[..column.depth], field), unit)) else ""
     }
   }
 }
