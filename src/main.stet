@@ -51,7 +51,7 @@ fn load_layout(file: cli.File) -> Layout? {
 }
 
 spec fn has_met_damage(checked: Layout) -> Bool {
-  any Reporter.report_line(_, _, line) returned _ { output.is_damaged(checked.items, line) }
+  any Reporter.read_line(_, _, line) returned _ { output.is_damaged(checked.items, line) }
 }
 
 // No damage is among this function's failures, so none can stop it.
@@ -96,25 +96,78 @@ fn decode_file(checked: Layout, file: cli.FileOrDash) -> Outcome fails io.Error 
     })
   })
 
+  // This holds after each line too, but a closure with claims can't state an invariant.
+  prove (reporter.damaged > 0) == has_met_damage(checked)
   report_damage(reporter)
 }
 
 fn tabulate_file(checked: Layout, shown: Columns, file: cli.FileOrDash) -> Outcome fails io.Error {
+  // It reads all of the named file, by the given layout and into the given columns.
+  claim before io.reader_or_stdin(path) { identical(path, file.path()) }
+  claim before io.Reader.each_line(reader, _, _) {
+    any io.reader_or_stdin returned opened { identical(reader, opened) }
+  }
+
+  claim if succeeds { io.Reader.each_line returned _ }
+  claim before Reporter.read_line(_, used, _) { used.items == checked.items }
+  claim before Columns.headings(used) { identical(used, shown) }
+  claim before Sheet.of(used, _) { identical(used, shown) }
+
+  // It prints the headings, then each row as it's made, and nothing else.
+  claim before csv_line(cells) {
+    if Stdout.write.calls.size == 0 {
+      last Columns.headings returned headings and cells == headings
+    } else {
+      last Sheet.cells returned row and cells == row
+    }
+  }
+
+  claim before Stdout.write(data) { last csv_line returned text and data == text.bytes }
+  claim before Sheet.cells(_, _) { Stdout.write.calls.size == 1 + Sheet.cells.calls.size }
+  claim if succeeds { Stdout.write.calls.size == 1 + Sheet.cells.calls.size }
+  claim never uses Console except [io.with_stdout]
+
+  // The outcome says whether any line was damaged.
+  claim if succeeds {
+    result == if has_met_damage(checked) { :damaged } else { :success }
+  }
+
   var reporter = Reporter.new()
   io.with_stdout(print => {
     input = io.reader_or_stdin(file.path())
     print(csv_line(shown.headings()))
     input.each_line(line => {
+      // Each line is read once, and each of its message's rows is made once, in order.
+      claim Reporter.read_line.calls.size == 1
+      claim before Reporter.read_line(_, _, given) { given == line }
+      claim before Sheet.of(_, used) {
+        last Reporter.read_line returned some(decoded) and identical(used, decoded)
+      }
+
+      claim before Sheet.cells(used, row) {
+        last Sheet.of returned made
+          and identical(used, made)
+          and made.rows.get(Sheet.cells.calls.size) == row
+      }
+
+      claim if succeeds and output.is_message(line) {
+        last Sheet.of returned made and Sheet.cells.calls.size == made.rows.size
+      }
+
       message = reporter.read_line(checked, line) else return
       laid_out = Sheet.of(shown, message)
       for row in laid_out.rows { print(csv_line(laid_out.cells(row))) }
     })
   })
 
+  // This holds after each line too, but a closure with claims can't state an invariant.
+  prove (reporter.damaged > 0) == has_met_damage(checked)
   report_damage(reporter)
 }
 
 fn csv_line(cells: [Text]) -> Text {
+  claim result == csv.format_row(cells, cells.size, ',') + "\n"
+
   var line = ""
   csv.add_exact_row(edit line, cells, ',', line_ending: :lf)
   line
@@ -153,6 +206,31 @@ fn run(command: Command) -> Outcome {
 
   claim if succeeds and command is :decode(_, _) and result is not :rejected {
     last decode_file returned outcome and result == outcome
+  }
+
+  // `table` tabulates its file by it too, unless there's no such group. Then it prints nothing.
+  claim before Columns.of(items, group) {
+    last layout.load returned loaded
+      and items == loaded.items
+      and command is :table(_, _, options)
+      and group == options.group
+  }
+
+  claim before tabulate_file(used, shown, file) {
+    last layout.load returned loaded
+      and used.items == loaded.items
+      and last Columns.of returned found
+      and identical(shown, found)
+      and command is :table(_, named, _)
+      and identical(file, named)
+  }
+
+  claim if succeeds and command is :table(_, _, _) and result is not :rejected {
+    if Columns.of failed _ {
+      result is :misused and Stdout.write never called
+    } else {
+      last tabulate_file returned outcome and result == outcome
+    }
   }
 
   match command {

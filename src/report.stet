@@ -12,6 +12,7 @@ pub type Reporter {
   pub readonly messages: Int = 0,
   pub readonly damaged: Int = 0,
 }
+  claim @damaged >= 0
 
 // A damaged message has no readings, and its status says why.
 pub data Message { number: Int, line: Int, status: Text, readings: List<Reading> = [] }
