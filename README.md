@@ -154,14 +154,26 @@ A field inside a group can be used later in the same round of that group, and no
 - Decoding a message always ends. Neither that nor wording its report can crash, apart from the
   limits below.
 
+**Proved of `table`, for whatever columns were worked out:**
+- It uses the whole of both files. It prints the headings, then all of each message's rows before it
+  decodes the next, and nothing else. If the group isn't found, standard output stays empty.
+- Every message has at least one row, and a damaged one has just one, with no readings. Every row
+  has as many cells as there are headings, and starts with the numbers and status that `decode` gives.
+- A field's cell is the reading that `decode` prints for this message with the column's name and
+  unit, in the row's rounds. It's empty if there's none. That no two readings share a name rests on
+  the search for clashing names, which is only tested.
+- Each chosen round that has a reading within it is in some row, and no other round is. So every
+  reading with a column appears.
+- Working out a message's rows and cells always ends, and can't crash, apart from the limits below.
+
 **Where the proofs stop:**
 - They compare the code with plain descriptions of what's right, so they'd share a mistake in one:
-  src/meaning.stet for a message, src/amount.stet for arithmetic, src/output.stet for the text, and
-  the top of src/paths.stet and src/stored.stet for paths and bits.
+  src/meaning.stet for a message, src/amount.stet for arithmetic, src/output.stet for the text,
+  src/tabular.stet for cells, and the top of src/paths.stet and src/stored.stet for paths and bits.
 - They start from the parsed layout. Of its parsing, only turning digits into a scale, an offset or
   a constant is proved.
 - They take the lines of the file as Stet's library splits them, and end where the text is handed to
-  it. An error in reading or writing ends the command.
+  it. Its csv package quotes a table's cells. An error in reading or writing ends the command.
 - They don't cover time, memory or the stack, a number with over 2^56 decimal places, or a file with
   2^63 lines. One message's readings are all held in memory until it's known to be whole.
 
@@ -171,10 +183,13 @@ decoding within the stack.
 **Only tested:** the rest of parsing a layout, including precedence, line breaks and line numbers;
 finding names that clash; the wording, order and printing of a layout's problems; that the numbers
 in the headings count up from 1 through a file; the count of damaged messages; the command line and
-the exit codes; and that a huge count ends quickly.
+the exit codes; and that a huge count ends quickly. For a table: finding GROUP; which columns there
+are, with their headings and order; that rows come in the order of their rounds; and that none is
+repeated, or added for an outer round or a message that has inner rows.
 
 The tests compare the layout's checks with a model that follows each path, and parse generated
 expressions back to their trees. They also pack values into generated layouts, with code that
 shares nothing with the descriptions above. Those messages are decoded whole, cut short at every
 digit, and mixed with damaged ones in one file. Their conditions and lengths use signed and scaled
-fields, fields from outer blocks, and fields that both branches read.
+fields, fields from outer blocks, and fields that both branches read. Their tables are compared with a
+model that works from the values that were packed.

@@ -50,6 +50,8 @@ spec fn is_counted(row: [Text], readings: [Reading], chosen: [Text]) -> Bool {
 }
 
 pub fn Sheet.of(columns: Columns, message: Message) -> Sheet {
+  claim terminates
+  claim never panics except ["deep recursion"]  // A big number is written out by halves.
   claim identical(result.columns, columns) and identical(result.message, message)
 
   Sheet {
@@ -170,6 +172,10 @@ fn name_in(chosen: [Text], rounds: [Text], field: Str) -> Text {
 }
 
 pub fn Sheet.cells(self, row: [Text]) -> List<Text> {
+  proved require row.size <= @columns.chosen.size
+
+  claim terminates
+  claim never panics
   claim result.size == 3 + @columns.list.size
   claim result[0] == signed_decimal(@message.number)
   claim result[1] == signed_decimal(@message.line)
