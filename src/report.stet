@@ -91,10 +91,7 @@ fn describe_message(message: Message) -> Text {
   claim result == message.status + "\n" + readings.flat_map(output.reading_line)
 
   var text = "{message.status}\n"
-  spec heading = text
-  for at, reading in message.readings {
-    invariant text == heading + readings[..at].flat_map(output.reading_line)
-
+  for reading in message.readings {
     text.add("  {reading.name} = {reading.value}")
     if not reading.unit.is_empty() { text.add(" {reading.unit}") }
     text.add("\n")

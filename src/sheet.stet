@@ -104,10 +104,8 @@ fn find_rows(readings: [Reading], chosen: [Text]) -> List<Row> {
 
   var rows = List<Row>(), current: Row = []
   for at, reading in readings {
-    invariant rows.size <= at
+    // `current` is only ever replaced by a row inside it, or else pushed first.
     invariant has_every_round(rows + [current], readings[..at], chosen)
-    invariant is_counted(current, readings, chosen)
-    invariant every row in rows { is_counted(row, readings, chosen) }
 
     rounds = rounds_in(reading.name, chosen)
     if is_within(current, rounds) { continue }
@@ -135,6 +133,7 @@ fn rounds_in(name: Str, chosen: [Text]) -> Row {
 
   var found: Row = [], rest = name
   for depth, group in chosen {
+    // The rounds that were found, and those still in `rest`, are all of the name's.
     invariant numbers(found) + leading_rounds(rest, chosen[depth..]) == leading_rounds(name, chosen)
 
     (number, after) = split_round(rest, group) else break

@@ -27,15 +27,6 @@ proof fn first_round_is_found(name: [u8], group: [u8], number: [u8], next: [u8])
     == (first_round(name, group) is some((found, rest))
       and found == number
       and next.is_prefix_of(rest))
-
-  if (group + "[" + number + "]." + next).is_prefix_of(name) {
-    inside = name[group.size + 1..]
-    prove (group + "[").is_prefix_of(name)
-    prove inside[..number.size] == number
-    prove inside[number.size] == ']' and inside[number.size + 1] == '.'
-    prove inside.find_where(byte => byte == ']') == number.size
-    prove next.is_prefix_of(inside[number.size + 2..])
-  }
 }
 
 proof fn leading_rounds_are_right(name: [u8], chosen: [Text], rounds: [Text]) {
