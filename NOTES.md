@@ -1,11 +1,15 @@
 # Notes
 
 ## Open questions
-None.
+- Should a condition or a length be able to use a field that has `missing`? The ticket doesn't say.
+  It does say that such a field may count as not read, like one in a branch that wasn't taken, so
+  rule 1 rejects the layout. Any value that stood in for it would break rule 10 or 11, and a missing
+  value isn't damage. To allow it, the language would need a way to ask whether a field is missing.
 
 ## Rules that must always hold
 1. A layout is rejected before any decoding, with the line named, if a length or a condition uses a
-   field that isn't read on every path to it. No other layout is rejected for that reason.
+   field that isn't read on every path to it. A field that has `missing` may not be read, so it
+   doesn't count on any path. No other layout is rejected for that reason.
 2. A length or a condition only ever sees a value from this message, and from this round of a group.
 3. A field's stored integer is exactly its bits, wherever they fall in the bytes, and a signed field
    is negative exactly when its first bit is set.
@@ -18,6 +22,10 @@ None.
    message or round.
 9. In a table, every message has at least one row, every reading with a column appears, and every
    row has as many cells as there are headings.
+10. A field's missing value is never taken for a measurement: it's not printed, and no length or
+    condition sees it. Every other stored value gives the reading that it would without `missing`.
+11. The fields after a missing one are read from the same bits as if it had held a reading, and the
+    message has the same status.
 
 ## Other rules
 - A message with whole bytes left over is ok, and its status says how many weren't read.
@@ -26,6 +34,8 @@ None.
 - A message or a field has no size limit.
 - A reading has as many decimal places as its scale or its offset was written with, whichever has
   more. A scale is a decimal, so one such as 1/60 can only be approximated.
+- The N of `missing N` may have leading zeros, and `-0` is 0. `255.0` is refused for its point.
+- A message that ends inside a field is damaged, even if the bits that came match its missing value.
 - A layout with no items is rejected. So is one that isn't UTF-8.
 - Only the first syntax mistake is reported. If there's none, every other problem is, in line order.
 - `if`, `else`, `repeat`, `spare`, `and`, `or`, `not`, `div` and `mod` can't be names.
