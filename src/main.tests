@@ -22,6 +22,32 @@ test "check names the line of a mistake" with scenarios {
   })
 }
 
+test "a wrong missing value gets the layout rejected, with its line" with scenarios {
+  (source, problem) = each(
+    (
+      "a: signed 8 missing 127\nb: signed 8 missing 128\n",
+      "2: 'signed 8' can't hold the missing value 128",
+    ),
+    (
+      "a: unsigned 8 missing 255\n\nb: unsigned 8 missing -1\n",
+      "3: 'unsigned 8' can't hold the missing value -1",
+    ),
+    (
+      "a: unsigned 8 missing 0\nb: unsigned 8 scale 0.1 missing 25.5\n",
+      "2: 'missing' takes the stored integer, with no decimal point",
+    ),
+    (
+      "a: unsigned 8 scale 2 missing 255\nb: unsigned 8 missing 255 scale 2\n",
+      "2: 'missing' has to come last, and at most once",
+    ),
+  )
+  rejected = CommandResult { exit_code: 3, stderr: "layout:{problem}\n" }
+  with_layout(source, () => {
+    expect run_command("check layout") == rejected
+    expect run_command("decode layout -", input: "0102\n") == rejected
+  })
+}
+
 test "an empty layout is rejected" with scenarios {
   with_layout("# nothing yet\n", () => {
     expect run_command("check layout")

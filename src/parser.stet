@@ -1,4 +1,5 @@
 // Parses a layout's text, and stops at the first mistake. README.md describes the language.
+import big { Integer }
 import ./number { Number }
 import ./stored { Encoding, Width }
 import ./syntax { Choice, Expression, Field, Group, Item, Name, Operator }
@@ -91,6 +92,11 @@ fn parse_field(edit input: Tokens) -> Field {
   scale = if input.eat("scale") { parse_signed_number(edit input) } else { Number.of_int(1) }
   offset = if input.eat("offset") { parse_signed_number(edit input) } else { Number.of_int(0) }
   unit = if input.eat("unit") { parse_unit(edit input) } else { "" }
+  missing = if input.eat("missing") { parse_missing(edit input, width, encoding) } else { none }
+  if missing is not none and ["scale", "offset", "unit", "missing"].any(word => input.is_at(word)) {
+    fail Problem { line: name.line, message: "'missing' has to come last, and at most once" }
+  }
+
   if input.is_at("scale") or input.is_at("offset") or input.is_at("unit") {
     fail Problem {
       line: name.line,
@@ -98,7 +104,7 @@ fn parse_field(edit input: Tokens) -> Field {
     }
   }
 
-  Field { name, encoding, width, scale, offset, unit }
+  Field { name, encoding, width, scale, offset, unit, missing }
 }
 
 fn parse_name(edit input: Tokens, wanted: Str) -> Name {
@@ -144,6 +150,20 @@ fn parse_signed_number(edit input: Tokens) -> Number {
 fn parse_unit(edit input: Tokens) -> Text {
   if input.peek().kind is not :quoted { fail input.expected("a unit in quotes") }
   input.next().text
+}
+
+fn parse_missing(edit input: Tokens, width: Width, encoding: Encoding) -> Integer {
+  line = input.peek().line
+  value = parse_signed_number(edit input)
+  if value.places > 0 {
+    fail Problem { line, message: "'missing' takes the stored integer, with no decimal point" }
+  }
+
+  if not stored.can_hold(value.units, width, encoding) {
+    fail Problem { line, message: "'{encoding.name} {width}' can't hold the missing value {value}" }
+  }
+
+  value.units
 }
 
 // Stops before the first operator whose precedence is below `min_precedence`.

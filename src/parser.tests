@@ -29,6 +29,55 @@ test "a mistake in a field is named, with its line" {
     == "1: scale, offset and unit have to come in that order, and at most once each"
 }
 
+// Returns the missing value of a field with this description.
+fn missing_of(description: Str) -> Text? {
+  [:field(field)] = parse("a: {description}") else panic("the items are wrong")
+  field.missing.map(integer => integer.decimal())
+}
+
+test "a field may end with its missing value" {
+  expect missing_of("unsigned 11") is none
+  expect missing_of(`unsigned 11 scale 0.1 offset 850 unit "hPa" missing 2047`) == "2047"
+  expect missing_of("signed 8 missing -128") == "-128"
+  expect missing_of("signed 8 offset -1 missing +007") == "7"
+  expect missing_of("unsigned 8 missing -0") == "0"
+}
+
+test "missing may be a name too" {
+  expect mistake("a: signed 4\nmissing: signed 4 missing 1\nrepeat missing[missing] \{}") == "none"
+}
+
+test "a missing value comes last, and at most once" {
+  expect mistake("a: signed 8 missing 1 {each("scale 2", "offset 2", `unit "m"`, "missing 1")}")
+    == "1: 'missing' has to come last, and at most once"
+  expect mistake("spare 8 missing 1") == "1: expected the end of the line, but found 'missing'"
+}
+
+test "a missing value is a whole decimal number" {
+  expect mistake("a: signed 8 missing {each("2.5", "2.0", "-0.0")}")
+    == "1: 'missing' takes the stored integer, with no decimal point"
+  expect mistake("a: signed 8 missing\n1") == "1: expected a number, but found the end of the line"
+  word = each("2.", "0x7f", "n", "-")
+  expect mistake("a: signed 8 missing -{word}") == "1: expected a number, but found '{word}'"
+}
+
+test "a missing value has to fit its field's bits" {
+  (bits, last_held, first_refused) = each(
+    ("unsigned 8", "255", "256"),
+    ("unsigned 8", "0", "-1"),
+    ("signed 8", "127", "128"),
+    ("signed 8", "-128", "-129"),
+    ("signed 1", "0", "1"),
+    ("signed 1", "-1", "-2"),
+    ("unsigned 64", "18446744073709551615", "18446744073709551616"),
+    ("signed 65", "-18446744073709551616", "-18446744073709551617"),
+    ("unsigned 72057594037927936", "1", "-1"),
+  )
+  expect missing_of("{bits} scale 2 offset 9 missing {last_held}") == last_held
+  expect mistake("\na: {bits} scale 2 offset 9 missing {first_refused}")
+    == "2: '{bits}' can't hold the missing value {first_refused}"
+}
+
 test "a width is a whole number of bits" {
   width = each("0", "1.5", "n", "99999999999999999999")
   expect mistake("a: signed {width}")

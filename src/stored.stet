@@ -45,6 +45,12 @@ pub fn read_integer(message: [u8], start: Size, width: Width, encoding: Encoding
   integer
 }
 
+// Whether some `width` bits mean this integer. It's quick however wide the field is.
+pub fn can_hold(integer: Integer, width: Width, encoding: Encoding) -> Bool {
+  first_bit = integer.shr(width - 1).to_int()
+  first_bit == 0 or first_bit == if encoding is :signed { -1 } else { 1 }
+}
+
 fn read_chunk(message: [u8], start: Size, width: Int) -> Int {
   require 1 <= width <= chunk_width, start + width <= 8 * message.size
   claim result == bits.number_at(message, start, width)

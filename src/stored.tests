@@ -27,3 +27,11 @@ test "a field may end with the message, but not after it" {
   expect read_text([0x0f], 4, 5, :unsigned) is none
   expect read_text([], 0, 1, :signed) is none
 }
+
+test "a field can hold just the integers that its bits can mean" {
+  (width, encoding) = (each(1..=8), each(Encoding.all))
+  meant = Set.of(List.filled_by(256, byte => read_text([u8(byte)], 0, width, encoding)))
+  for integer in -300..300 {
+    expect can_hold(Integer.from_int(integer), width, encoding) == meant.has("{integer}")
+  }
+}

@@ -1,4 +1,5 @@
 // The tree that a layout's text is parsed into.
+import big { Integer }
 import ./number { Number }
 import ./stored { Encoding, Width }
 
@@ -17,7 +18,8 @@ pub data Field {
   width: Width,
   scale: Number,
   offset: Number,
-  unit: Text,  // empty if there's none
+  unit: Text,         // empty if there's none
+  missing: Integer?,  // the stored integer that means there's no reading
 }
 
 // An `if`. With no `else`, `otherwise` is empty, and an `else if` is a Choice inside it.
