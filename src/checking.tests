@@ -6,6 +6,7 @@ type Letter = a | b | c
 
 type Part =
   | field(Letter)
+  | field_with_missing(Letter)
   | choice(condition: Letter?, then: List<Part>, otherwise: List<Part>)
   | group(name: Letter?, length: Letter?, body: List<Part>)  // With none, its name is its own.
 
@@ -43,6 +44,11 @@ fn Model.follow(edit self, parts: [Part], take paths: Paths) -> Paths {
           path.fields.add(letter)
           path.taken.add(letter)
         }
+      }
+      :field_with_missing(letter) => {
+        // Follow the path where it's missing, since the other can only have read more.
+        @write("{letter.name}: unsigned 2 missing 3", offends: clashes(paths, letter))
+        for edit path in paths { path.taken.add(letter) }
       }
       :choice(condition, then, otherwise) => {
         @write("if {operand(condition)} \{", offends: misses(paths, condition))

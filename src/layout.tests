@@ -44,6 +44,32 @@ test "a group's fields can be used later in the same round, and nowhere else" {
     == ["2: 'n' isn't read on every path to here (see line 1, inside the group 'g')"]
 }
 
+test "a field that may be missing can't be in a condition or a length" {
+  use = each(
+    `if n {}`,
+    `if 0 and n == 7 {}`,
+    `repeat g[n] {}`,
+    `repeat g[2] { repeat h[1 + n] {} }`,
+  )
+  expect problems(["n: unsigned 3 missing 7", use])
+    == ["2: 'n' isn't read on every path to here (see line 1, where it may be missing)"]
+}
+
+test "a field that may be missing in just one branch can't be used afterward" {
+  expect problems([`if 1 { n: signed 3 missing 0`, `} else { n: signed 3 }`, `if n {}`])
+    == ["3: 'n' isn't read on every path to here (see line 1, where it may be missing)"]
+  expect problems([`if 1 { n: signed 3`, `} else { n: signed 3 missing 0 }`, `if n {}`])
+    == ["3: 'n' isn't read on every path to here (see line 2, where it may be missing)"]
+}
+
+test "a field that may be missing isn't held against another of its name" {
+  expect problems([`if 1 { n: signed 3 missing 0 } else {`, "n: signed 3", `if n {}`, "}"]) == []
+  group = `repeat g[2] { n: signed 3 missing 0 }`
+  expect problems([group, "n: signed 3", `if n {}`]) == []
+  expect problems([group, `if 1 { n: signed 3 }`, `if n {}`])
+    == ["3: 'n' isn't read on every path to here (see line 2)"]
+}
+
 test "a name can't be declared twice on one path" {
   expect problems(["a: unsigned 1", "a: signed 2"])
     == ["2: the name 'a' is already taken on line 1"]

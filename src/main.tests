@@ -242,6 +242,16 @@ test "a count from just one branch gets the layout rejected before any decoding"
   })
 }
 
+test "a count that may be missing gets the layout rejected before any decoding" with scenarios {
+  stderr = "layout:2: 'n' isn't read on every path to here (see line 1, where it may be missing)\n"
+  with_layout("n: unsigned 4 missing 15\nrepeat g[n] \{ x: unsigned 4 }\n", () => {
+    // This message's count isn't missing, and it would decode.
+    for command in ["check layout", "decode layout -", "table layout -"] {
+      expect run_command(command, input: "17\n") == CommandResult { exit_code: 3, stderr }
+    }
+  })
+}
+
 const drifter_layout: [u8] = embed "../examples/drifter.layout"
 const drifter_messages: [u8] = embed "../examples/drifter.hex"
 

@@ -56,7 +56,7 @@ fn ClashSearch.check_is_free(edit self, name: Name) {
 // Where each field is declared, in the order of the lines.
 pub type FieldIndex { places: Map<Text, List<Place>> = Map() }
 
-type Place { line: Int, group: Text? }
+type Place { line: Int, group: Text?, may_be_missing: Bool }
 
 pub fn FieldIndex.of(items: [Item]) -> FieldIndex {
   var index = FieldIndex {}
@@ -67,8 +67,10 @@ pub fn FieldIndex.of(items: [Item]) -> FieldIndex {
 fn FieldIndex.add_block(edit self, items: [Item], group: Str?) {
   for item in items {
     match item {
-      :field(field) =>
-        @places.get_or_insert(field.name.text, []).push(Place { line: field.name.line, group })
+      :field(field) => {
+        place = Place { line: field.name.line, group, may_be_missing: field.missing is not none }
+        @places.get_or_insert(field.name.text, []).push(place)
+      }
       :spare(_) => {}
       :choice(choice) => {
         @add_block(choice.then, group)
@@ -85,5 +87,15 @@ pub fn FieldIndex.explain_unread(self, use: Name) -> Text {
   nearest = places.last_where(place => place.line <= use.line)
     else return "'{use.text}' isn't read until line {places[0].line}"
   inside = if nearest.group is some(group) { ", inside the group '{group}'" } else { "" }
-  "'{use.text}' isn't read on every path to here (see line {nearest.line}{inside})"
+
+  // If several branches read the name, the one where it may be missing needn't be the nearest.
+  doubtful = places.last_where(
+    place => place.may_be_missing and place.line <= use.line and place.group == nearest.group
+  )
+  hint = match doubtful {
+    some(place) => "{place.line}{inside}, where it may be missing"
+    none => "{nearest.line}{inside}"
+  }
+
+  "'{use.text}' isn't read on every path to here (see line {hint})"
 }

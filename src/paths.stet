@@ -1,5 +1,6 @@
 // Finds the uses of fields that aren't read on every path to them. Every branch counts as possible,
-// whatever its condition says, and any group may have no rounds.
+// whatever its condition says, any group may have no rounds, and any field that has a missing value
+// may hold it, and so not be read.
 import ./evaluate { mentions }
 import ./syntax { Expression, Item, Name }
 
@@ -10,7 +11,7 @@ pub spec fn always_reads(items: [Item], name: Str) -> Bool {
 
 pub spec fn item_always_reads(item: Item, name: Str) -> Bool {
   match item {
-    :field(field) => field.name.text == name
+    :field(field) => field.name.text == name and field.missing is none
     :spare(_) | :group(_) => false
     :choice(choice) => always_reads(choice.then, name) and always_reads(choice.otherwise, name)
   }
@@ -69,8 +70,8 @@ fn summarize_item(item: Item) -> Summary {
   claim every use: Name { result.unread_uses.has(use) == item_needs(item, use) }
 
   match item {
-    :field(field) => Summary { always_read: Set.of([field.name.text]) }
-    :spare(_) => Summary {}
+    :field(field) if field.missing is none => Summary { always_read: Set.of([field.name.text]) }
+    :field(_) | :spare(_) => Summary {}
     :choice(choice) => {
       then = summarize(choice.then)
       otherwise = summarize(choice.otherwise)
