@@ -91,7 +91,8 @@ with the same full name in different branches count as one. GROUP and the groups
   or a counted round of an outer chosen group, that gets no row this way has one with the inner cells
   empty. A damaged message has one row, with only its first three cells filled.
 - **Cells** hold the status and the readings as `decode` writes them, without units. A field that
-  wasn't read is empty. A cell or a heading is only quoted if it holds a comma or a double quote.
+  wasn't read, or is missing, is empty. A cell or a heading is only quoted if it holds a comma or a
+  double quote.
 
 Lines end in LF. Each message's rows are printed before the next is decoded.
 
@@ -102,6 +103,7 @@ Write one item on each line, in the order of the bits. `#` starts a comment.
 |-|-|
 | `NAME: unsigned BITS`, `NAME: signed BITS` | A field, of 1 or more bits. |
 | `… scale 0.01 offset -5 unit "°C"` | Each is optional, but they come in this order. The reading is the stored integer × scale + offset, exactly. |
+| `… missing 2047` | Optional, and comes last. The stored integer that means there's no reading. |
 | `spare BITS` | Bits to skip. |
 | `if CONDITION { … } else if CONDITION { … } else { … }` | Sections that are present only if a condition holds. `else` is optional, and goes on the line of the `}`. |
 | `repeat NAME[LENGTH] { … }` | A group. Its readings are named `NAME[1].field`, `NAME[2].field` and so on. |
@@ -129,6 +131,24 @@ Saved as bad.layout, that's rejected with:
     bad.layout:5: 'count' isn't read on every path to here (see line 3)
 
 A field inside a group can be used later in the same round of that group, and nowhere else.
+
+### Missing values
+A buoy whose sensor has died still sends the field, filled with an agreed value. `missing N` says
+which:
+
+    pressure: unsigned 11 scale 0.1 offset 850 unit "hPa" missing 2047
+    tilt: signed 8 missing -128
+
+N is the stored integer, **before** scale and offset, so a signed field of all ones is `missing -1`.
+It's a whole decimal number with an optional sign. If it has a decimal point, or the field's bits
+can't hold it, the layout is rejected. `missing` can still be used as a name.
+
+A field that holds N takes up its bits, but counts as not read. `decode` prints no line for it, and
+its cell in `table` is empty. This isn't damage, and doesn't change the message's status. In a group,
+each round is judged on its own and keeps its number, and one with no readings left has no row.
+
+Since it may not be read, **a field that has `missing` can't be used in a condition or a length.**
+That gets the layout rejected, as a field from just one branch does.
 
 ## What's proved, and what's tested
 **Proved, for every parsed layout and every message:**

@@ -133,8 +133,10 @@ fn Decoder.read_item(edit self, item: Item, prefix: Str, edit scope: List<Bindin
   }
 
   match item {
-    :field(field) =>
-      scope.push(Binding { name: field.name.text, value: @read_field(field, prefix) })
+    :field(field) => {
+      value = @read_field(field, prefix) else return
+      scope.push(Binding { name: field.name.text, value })
+    }
     :spare(width) => @skip(width, prefix)
     :choice(choice) => {
       holds = not value_of(choice.condition, choice.line, scope).is_zero()
@@ -199,30 +201,31 @@ fn value_of(expression: Expression, line: Int, scope: [Binding]) -> Number {
   evaluate.evaluate(expression, scope) catch _ { fail Damage.division_by_zero(line) }
 }
 
-fn Decoder.read_field(edit self, field: Field, prefix: Str) -> Number {
+// Returns none if the field holds its missing value.
+fn Decoder.read_field(edit self, field: Field, prefix: Str) -> Number? {
   claim fails == (field.width > old @remaining_bits())
   claim if succeeds { @position == old @position + field.width }
 
-  // The one new reading is the field's bits, times its scale, plus its offset.
-  claim if succeeds {
-    @readings.size == old @readings.size + 1 and @readings.last()?.value == result
-  }
+  // The missing value gives no reading, and it's the only stored integer that doesn't.
+  spec held = stored.integer_at(old @message, old @position, field.width, field.encoding)
+  claim if succeeds { (result is none) == (field.missing?.value() == held) }
+  claim if succeeds and result is none { @readings == old @readings }
 
-  claim if succeeds {
-    result.places == max(field.scale.places, field.offset.places)
-  }
-
-  claim if succeeds {
-    result.units.value()
-      == stored.integer_at(@message, old @position, field.width, field.encoding)
-          * field.scale.shifted(result.places)
-        + field.offset.shifted(result.places)
+  // Otherwise, the one new reading is the field's bits, times its scale, plus its offset.
+  claim if succeeds and result is some(reading) {
+    @readings.size == old @readings.size + 1
+      and @readings.last()?.value == reading
+      and reading.places == max(field.scale.places, field.offset.places)
+      and reading.units.value()
+        == held * field.scale.shifted(reading.places) + field.offset.shifted(reading.places)
   }
 
   name = "{prefix}{field.name.text}"
   integer = stored.read_integer(@message, @position, field.width, field.encoding)
     else fail Damage.ends_early(name, field.width, @remaining_bits())
   @position += field.width
+  if field.missing is some(missing) and integer.compare(missing) == 0 { return none }
+
   value = number.measure(integer, field.scale, field.offset)
   @readings.push(Reading { name, value, unit: field.unit })
   value

@@ -19,6 +19,21 @@ test "a message that ends early is damaged" {
   expect decoded("a: unsigned 1", "") fails :ends_early("a", 1, 0)
 }
 
+test "only the stored integer is compared with the missing value" {
+  source = "a: unsigned 4 scale 2 missing 4\nb: signed 4 scale 0 missing -1"
+  expect decoded(source, "4f") == ""
+  expect decoded(source, "21") == "a=4 b=0"
+}
+
+test "a message that ends inside a field is damaged, even if it may be missing" {
+  expect decoded("a: unsigned 9 missing {each(255, 511)}", "ff") fails :ends_early("a", 9, 8)
+}
+
+test "rounds whose fields are all missing don't end the group" {
+  source = "repeat g[3] \{ x: unsigned 4 missing 15 }\nlast: unsigned 4"
+  expect decoded(source, "ff12") == "g[3].x=1 last=2"
+}
+
 test "only whole bytes count as unread" {
   nine_bits = layout.load("a: unsigned 9")
   expect decode(nine_bits, [1, 2]).unread_bytes == 0

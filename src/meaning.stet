@@ -96,13 +96,18 @@ pub spec fn round_prefix(name: [u8], round: Int) -> List<u8> {
   name + "[" + signed_decimal(round) + "]."
 }
 
-// A field adds one reading, and that's also what a later condition or length sees.
+// A field adds one reading, and that's also what a later condition or length sees. If it holds
+// its missing value, it only takes up its bits.
 pub spec fn of_field(message: [u8], field: Field, prefix: [u8], start: Progress) -> Outcome {
   name = prefix + field.name.text.bytes
   remaining = 8 * message.size - start.position
   if field.width > remaining { return :damaged(:ends_early(name, field.width, remaining)) }
 
   integer = stored.integer_at(message, start.position, field.width, field.encoding)
+  if field.missing?.value() == integer {
+    return :whole(Progress { ..start, position: start.position + field.width })
+  }
+
   reading = Amount { units: integer }.times(field.scale.amount()).plus(field.offset.amount())
   :whole(Progress {
     position: start.position + field.width,
