@@ -2,7 +2,14 @@
 // the program. Scales, offsets and readings are in hundredths.
 import random
 
-pub data Field { name: Text, is_signed: Bool, width: Int, scale: Int, offset: Int }
+pub data Field {
+  name: Text,
+  is_signed: Bool,
+  width: Int,
+  scale: Int,
+  offset: Int,
+  missing: i128? = none,
+}
 
 const units: List<Text> = ["m", "", "kn, gust"]
 
@@ -38,6 +45,7 @@ pub fn Design.random(edit rng: random.Rng) -> Design {
 fn random_parts(edit rng: random.Rng, edit scope: Scope, depth: Int) -> List<Part> {
   List.filled_by(rng.below(5), _ => match rng.below(if depth == 0 { 3 } else { 5 }) {
     0 | 1 => random_field(edit rng, edit scope)
+    2 if rng.below(2) == 0 => random_fallible_field(edit rng, edit scope)
     2 => Part.spare(1 + rng.below(9))
     3 => random_choice(edit rng, edit scope, depth - 1)
     else => random_group(edit rng, edit scope, depth - 1)
@@ -65,6 +73,16 @@ fn random_field(edit rng: random.Rng, edit scope: Scope) -> Part {
   scope.usable.push(Usable { name, is_count, features })
   scope.names += 1
   :field(field)
+}
+
+// A field that has a missing value. It may not be read, so it isn't usable.
+fn random_fallible_field(edit rng: random.Rng, edit scope: Scope) -> Part {
+  name = "f{scope.names}"
+  scope.names += 1
+  (is_signed, width) = (rng.below(2) == 0, 1 + rng.below(70))
+  (scale, offset) = (rng.below(600) - 300, rng.below(2000) - 1000)
+  missing = random_integer(edit rng, width, is_signed)
+  :field(Field { name, is_signed, width, scale, offset, missing })
 }
 
 // Few fields are read in both branches, so those are picked more often.
@@ -118,7 +136,8 @@ fn source_of(parts: [Part]) -> Text {
         field
       ) => "{field.name}: {if field.is_signed { "signed" } else { "unsigned" }} {field.width} "
         + "scale {hundredths(field.scale)} offset {hundredths(field.offset)}"
-        + if field.unit().is_empty() { "\n" } else { " unit \"{field.unit()}\"\n" }
+        + (if field.unit().is_empty() { "" } else { " unit \"{field.unit()}\"" })
+        + if field.missing is some(missing) { " missing {missing}\n" } else { "\n" }
       :spare(width) => "spare {width}\n"
       :choice(tested, limit, then, otherwise) =>
         "if {tested.name} < {hundredths(limit)} \{\n{source_of(then)}} else \{\n"
@@ -149,6 +168,7 @@ pub type Message {
   spans: List<Span> = [],
   pub readonly readings: Text = "",  // as the command should print them
   pub readonly sent: Sent = Sent {},
+  pub readonly missing_fields: List<Text> = [],
   pub readonly condition_features: Set<Feature> = Set(),
   pub readonly count_features: Set<Feature> = Set(),
 }
@@ -160,14 +180,8 @@ pub fn Design.random_message(self, edit rng: random.Rng) -> Message {
   message
 }
 
-// Picks a number that fits the field, often at an end of its range, and sends it.
-fn Message.send_integer(
-  edit self,
-  edit rng: random.Rng,
-  name: Str,
-  width: Int,
-  is_signed: Bool,
-) -> i128 {
+// Picks a number that fits the field, often at an end of its range.
+fn random_integer(edit rng: random.Rng, width: Int, is_signed: Bool) -> i128 {
   var span: i128 = 1, distance: i128 = 0
   pattern = rng.below(4)
   for _ in 0..width {
@@ -175,16 +189,30 @@ fn Message.send_integer(
     distance = distance * 2 + if pattern < 2 { pattern } else { rng.below(2) }
   }
 
-  value = if is_signed { distance - span / 2 } else { distance }
-  var rest = value.floor_mod(span), digits = ""
+  if is_signed { distance - span / 2 } else { distance }
+}
+
+// If the field has a missing value, this is often it, or differs from it in just the last bit.
+fn Field.random_stored(self, edit rng: random.Rng) -> i128 {
+  match (@missing, rng.below(4)) {
+    (some(missing), 0 | 1) => missing
+    (some(missing), 2) => {
+      last_bit = if @is_signed and @width == 1 { -1 } else { 1 }
+      if missing % 2 == 0 { missing + last_bit } else { missing - last_bit }
+    }
+    else => random_integer(edit rng, @width, @is_signed)
+  }
+}
+
+fn Message.send_integer(edit self, name: Str, width: Int, value: i128) {
+  var rest = value, digits = ""
   for _ in 0..width {
-    digits = "{rest % 2}{digits}"
-    rest /= 2
+    digits = "{rest.floor_mod(2)}{digits}"
+    rest = rest.floor_div(2)
   }
 
   @spans.push(Span { name, start: @bits.size, width })
   @bits.add(digits)
-  value
 }
 
 // `values` has the latest reading of each name.
@@ -200,13 +228,19 @@ fn Message.send(
     match part {
       :field(field) => {
         name = "{prefix}{field.name}"
-        stored = @send_integer(edit rng, name, field.width, field.is_signed)
+        stored = field.random_stored(edit rng)
+        @send_integer(name, field.width, stored)
+        if field.missing == stored {
+          @missing_fields.push(name)
+          continue
+        }
+
         values[field.name] = stored * field.scale + field.offset
         reading = hundredths(values[field.name])
         @readings.add("  {name} = {reading} {field.unit()}".trim_end() + "\n")
         sent.readings.push((field, reading))
       }
-      :spare(width) => _ = @send_integer(edit rng, "{prefix}spare", width, false)
+      :spare(width) => @send_integer("{prefix}spare", width, random_integer(edit rng, width, false))
       :choice(tested, limit, then, otherwise) => {
         @condition_features.add_all(tested.features)
         branch = if values[tested.name] < limit { then[..] } else { otherwise[..] }

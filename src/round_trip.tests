@@ -40,3 +40,18 @@ test "every kind of field is often a condition and a count, and its messages com
     expect counts.count(used => used == feature) >= 10
   }
 }
+
+test "fields are often missing, inside groups and outside them, and their messages come back" {
+  var rng = random.new(2), missing = List<Text>()
+  for _ in 0..400 {
+    design = Design.random(edit rng)
+    message = design.random_message(edit rng)
+    missing += message.missing_fields
+
+    var reporter = Reporter.new()
+    expect reporter.report_line(layout.load(design.source()), message.hex())
+      == "message 1 (line 1): ok\n{message.readings}"
+  }
+
+  for depth in 0..=2 { expect missing.count(name => name.count(".") == depth) >= 10 }
+}
