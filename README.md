@@ -152,14 +152,18 @@ That gets the layout rejected, as a field from just one branch does.
 
 ## What's proved, and what's tested
 **Proved, for every parsed layout and every message:**
-- A layout is rejected if a length or a condition uses a field that some path to it hasn't read.
-  The line of every such use is among its problems, and nothing is decoded. A layout that parses is
-  otherwise only rejected if it's empty, or for a line that the search for clashing names gave.
+- A layout is rejected if a length or a condition uses a field that some path to it hasn't read,
+  where a field that has `missing` never counts as read. The line of every such use is among its
+  problems, and nothing is decoded. A layout that parses is otherwise only rejected if it's empty,
+  or for a line that the search for clashing names gave.
 - A message's readings are the layout's fields in order, from the branch whose condition holds and
   from as many rounds as each length says. Earlier readings are left alone, and `spare` moves on by
   its width. If the message is damaged, the reason is the first fault in that order.
 - Each reading is exactly its field's bits, as an unsigned or two's complement integer, times its
   scale, plus its offset. It's printed with all of its places, and nothing is rounded.
+- A field that holds its missing value gives no reading, to the output or to a length or a
+  condition. With any other stored integer it gives the reading that it would without `missing`.
+  Either way, the next item starts at the same bit, and the field is only damaged if it ends early.
 - A length or a condition sees the latest reading of each field that it names, and that field has
   always been read. It never sees another message's, or an earlier round's. Its arithmetic and
   comparisons are exact.
@@ -190,8 +194,8 @@ That gets the layout rejected, as a field from just one branch does.
 - They compare the code with plain descriptions of what's right, so they'd share a mistake in one:
   src/meaning.stet for a message, src/amount.stet for arithmetic, src/output.stet for the text,
   src/tabular.stet for cells, and the top of src/paths.stet and src/stored.stet for paths and bits.
-- They start from the parsed layout. Of its parsing, only turning digits into a scale, an offset or
-  a constant is proved.
+- They start from the parsed layout. Of its parsing, only two steps are proved: turning digits into
+  a number, and telling whether a field's bits can hold an integer.
 - They take the lines of the file as Stet's library splits them, and end where the text is handed to
   it. Its csv package quotes a table's cells. An error in reading or writing ends the command.
 - They don't cover time, memory or the stack, a number with over 2^56 decimal places, or a file with
@@ -200,16 +204,18 @@ That gets the layout rejected, as a field from just one branch does.
 **Checked at run time:** the limits on a layout's nesting and the length of its lines, which keep
 decoding within the stack.
 
-**Only tested:** the rest of parsing a layout, including precedence, line breaks and line numbers;
-finding names that clash; the wording, order and printing of a layout's problems; that the numbers
-in the headings count up from 1 through a file; the count of damaged messages; the command line and
-the exit codes; and that a huge count ends quickly. For a table: finding GROUP; which columns there
-are, with their headings and order; that rows come in the order of their rounds; and that none is
-repeated, or added for an outer round or a message that has inner rows.
+**Only tested:** the rest of parsing a layout, including precedence, line breaks, line numbers and
+refusing a wrong `missing N`; finding names that clash, which is what stops an earlier field from
+standing in for a missing one of its name; the wording, order and printing of a layout's problems;
+that the numbers in the headings count up from 1 through a file; the count of damaged messages; the
+command line and the exit codes; and that a huge count ends quickly. For a table: finding GROUP;
+which columns there are, with their headings and order; that rows come in the order of their rounds;
+and that none is repeated, or added for an outer round or a message that has inner rows.
 
 The tests compare the layout's checks with a model that follows each path, and parse generated
 expressions back to their trees. They also pack values into generated layouts, with code that
 shares nothing with the descriptions above. Those messages are decoded whole, cut short at every
 digit, and mixed with damaged ones in one file. Their conditions and lengths use signed and scaled
-fields, fields from outer blocks, and fields that both branches read. Their tables are compared with a
-model that works from the values that were packed.
+fields, fields from outer blocks, and fields that both branches read. Other fields have a missing
+value, and often hold it or one next to it. Their tables are compared with a model that works from
+the values that were packed.

@@ -70,6 +70,11 @@ test "a field that may be missing isn't held against another of its name" {
     == ["3: 'n' isn't read on every path to here (see line 2)"]
 }
 
+test "an earlier field can't stand in for a missing one of its name" {
+  expect problems(["n: signed 3", `repeat g[2] {`, "n: signed 3 missing 0", `if n {}`, "}"])
+    == ["3: the name 'n' is already taken on line 1"]
+}
+
 test "a name can't be declared twice on one path" {
   expect problems(["a: unsigned 1", "a: signed 2"])
     == ["2: the name 'a' is already taken on line 1"]

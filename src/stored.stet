@@ -47,6 +47,12 @@ pub fn read_integer(message: [u8], start: Size, width: Width, encoding: Encoding
 
 // Whether some `width` bits mean this integer. It's quick however wide the field is.
 pub fn can_hold(integer: Integer, width: Width, encoding: Encoding) -> Bool {
+  spec half = big.power(2, width - 1)
+  claim result == match encoding {
+    :unsigned => 0 <= integer.value() < 2 * half
+    :signed => -half <= integer.value() < half
+  }
+
   first_bit = integer.shr(width - 1).to_int()
   first_bit == 0 or first_bit == if encoding is :signed { -1 } else { 1 }
 }

@@ -1,6 +1,27 @@
 // Lemmas about what a layout means.
 part of meaning
 
+// Giving a field a missing value only ever takes away that value's reading. The field ends at the
+// same bit, and is damaged in the same way.
+pub proof fn missing_only_hides_its_value(
+  message: [u8],
+  field: Field,
+  prefix: [u8],
+  start: Progress,
+) {
+  spec marked = of_field(message, field, prefix, start)
+  spec plain = of_field(message, Field { ..field, missing: none }, prefix, start)
+  spec held = stored.integer_at(message, start.position, field.width, field.encoding)
+
+  claim if plain is :damaged(_) or field.missing?.value() != held { marked == plain }
+  claim if plain is :whole(plain_end) and field.missing?.value() == held {
+    marked is :whole(end)
+      and end.position == plain_end.position
+      and end.readings == start.readings
+      and end.known == start.known
+  }
+}
+
 // If a round reads no bits, then it and the later ones do nothing, however many there are.
 pub proof fn rest_are_idle(
   message: [u8],
