@@ -98,3 +98,40 @@ code=0
 "$PROGRAM" table layout messages --group other 2> err || code=$?
 [ "$code" = 2 ]
 grep -qF ", $deepest)" err
+
+# Every value of a signed field that straddles three bytes. Just one is missing, and the next field
+# is read all the same.
+printf 'spare 4\nx: signed 16 missing -1\nlast: unsigned 4\n' > layout
+awk 'BEGIN { for (i = 0; i < 65536; i++) printf "f%04x7\n", i }' > messages
+awk 'BEGIN {
+  for (i = 0; i < 65536; i++) {
+    printf "message %d (line %d): ok\n", i + 1, i + 1
+    if (i < 65535) printf "  x = %d\n", i < 32768 ? i : i - 65536
+    print "  last = 7"
+  }
+}' > expected
+"$PROGRAM" decode layout messages > out
+cmp expected out
+
+# A huge count of rounds that are all missing ends with the message's bits. The second message has
+# 400,000 rounds, and only its last has a reading.
+printf 'n: unsigned 64\nrepeat g[n] { x: signed 2 missing -1 }\n' > layout
+awk 'function put(text, count) { while (count-- > 0) printf "%s", text }
+BEGIN {
+  put("ff", 100008); print ""
+  printf "00000000%08x", 400000; put("ff", 99999); print "fd"
+}' > messages
+cat > expected <<'END'
+message number,line number,message status,n,g round,g.x
+1,1,"damaged: it ends early: g[400001].x needs 2 bits, with 0 left",,,
+2,2,ok,400000,400000,1
+END
+code=0
+timeout 60 "$PROGRAM" table layout messages --group g > out 2> err || code=$?
+[ "$code" = 1 ]
+cmp expected out
+
+# Checking a missing value doesn't work out the range of the widest field.
+echo 'x: signed 72057594037927936 missing -1' > layout
+timeout 60 "$PROGRAM" check layout > out
+expect_last_line 'the layout is valid'
