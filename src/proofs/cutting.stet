@@ -39,6 +39,7 @@ proof fn cut_item(message: [u8], size: Int, item: Item, prefix: [u8], start: Pro
   )
 
   if item is :field(field) and start.position + field.width <= 8 * size {
+    // A field before the cut has the same bits, so it gives the same reading or is still missing.
     cut_bits(message, size, start.position + 1, field.width - 1)
   }
 
