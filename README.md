@@ -151,66 +151,69 @@ Since it may not be read, **a field that has `missing` can't be used in a condit
 That gets the layout rejected, as a field from just one branch does.
 
 ## What's proved, and what's tested
-**Proved, for every parsed layout and every message:**
-- A layout is rejected if a length or a condition uses a field that some path to it hasn't read,
-  where a field that has `missing` never counts as read. The line of every such use is among its
-  problems, and nothing is decoded. A layout that parses is otherwise only rejected if it's empty,
-  or for a line that the search for clashing names gave.
+**Proved of checking and decoding, for every parsed layout and every message:**
+- A layout is rejected, and nothing is decoded, if a length or a condition uses a field that isn't
+  read on every path to it. A field that has `missing` never counts as read. The line of every such
+  use is among the problems found. The only other reasons to reject a layout that parses are that
+  it's empty, or that a name was found to clash.
 - A message's readings are the layout's fields in order, from the branch whose condition holds and
-  from as many rounds as each length says. Earlier readings are left alone, and `spare` moves on by
-  its width. If the message is damaged, the reason is the first fault in that order.
+  from as many rounds as each length says. `spare` skips exactly its width. A damaged message is
+  reported with the first fault that's met.
 - Each reading is exactly its field's bits, as an unsigned or two's complement integer, times its
-  scale, plus its offset. It's printed with all of its places, and nothing is rounded.
+  scale, plus its offset. It's printed with all of its decimal places, and nothing is rounded.
 - A field that holds its missing value gives no reading, to the output or to a length or a
   condition. With any other stored integer it gives the reading that it would without `missing`.
   Either way, the next item starts at the same bit, and the field is only damaged if it ends early.
-- A length or a condition sees the latest reading of each field that it names, and that field has
-  always been read. It never sees another message's, or an earlier round's. Its arithmetic and
-  comparisons are exact.
-- If a whole message loses its last bytes, and with them any bit that the layout reads or skips, it's
-  damaged because it ends early. Losing them never gives it other readings. But one that loses all
-  of its bytes is a blank line, and isn't reported.
-- After its heading, the text for a message depends only on the layout and its own line of hex. It's
-  all of its readings, or else why it's damaged and none of them.
-- `decode` uses the whole of both files that it's given. Each line that isn't blank or a comment is
-  reported once, and printed before the next, whatever was damaged before it. Nothing else goes to
-  standard output meanwhile.
-- Decoding a message always ends. Neither that nor wording its report can crash, apart from the
-  limits below.
+- A name in a length or a condition always has a value: the latest reading of that name. It's never
+  one from another message or an earlier round. Arithmetic and comparisons are exact.
+- If a good message loses bytes from its end, it never gives different readings. If the layout reads
+  or skips any of the lost bits, it's damaged because it ends early. But a message that loses all of
+  its bytes is a blank line, and isn't reported.
+- What's printed for a message, apart from its number and line number, depends only on the layout
+  and its own line of hex. It's all of its readings, or else why it's damaged and none of them.
+- `decode` reads both files to the end. Each line that isn't blank or a comment is reported once, in
+  order, whatever was damaged before it. Nothing else goes to standard output.
+- Decoding a message always ends. Neither that nor wording its report can crash.
 
-**Proved of `table`, for whatever columns were worked out:**
-- It uses the whole of both files. It prints the headings, then all of each message's rows before it
+**Proved of `table`, taking its list of columns as given:**
+- It reads both files to the end. It prints the headings, then all of each message's rows before it
   decodes the next, and nothing else. If the group isn't found, standard output stays empty.
 - Every message has at least one row, and a damaged one has just one, with no readings. Every row
   has as many cells as there are headings, and starts with the numbers and status that `decode` gives.
 - A field's cell is the reading that `decode` prints for this message with the column's name and
-  unit, in the row's rounds. It's empty if there's none. That no two readings share a name rests on
-  the search for clashing names, which is only tested.
-- Each chosen round that has a reading within it is in some row, and no other round is. So every
-  reading with a column appears.
-- Working out a message's rows and cells always ends, and can't crash, apart from the limits below.
+  unit, in the row's rounds. It's empty if there's none.
+- A round of a chosen group appears in the table exactly when there's a reading within it, and every
+  reading that has a column appears.
+- Working out a message's rows and cells always ends, and can't crash.
 
 **Where the proofs stop:**
+- They start from the parsed layout, so they don't show that its text was understood, or that all of
+  it was. Only two steps of parsing are proved: turning digits into a number, and telling whether a
+  field's bits can hold an integer.
+- They find a reading by its name, and the check that no name is declared twice on a path is only
+  tested. If it missed a clash, one field could stand in for another in a length, a condition or a
+  cell, even for one that's missing.
+- They don't cover time, memory or the stack, a number with over 2^56 decimal places, or a file with
+  2^63 lines. One message's readings are all held in memory until it's known to be whole.
+- They take the lines of the file as Stet's library splits them, and end where the text is handed to
+  that library to print. Its csv package quotes a table's cells. An error in reading or writing ends
+  the command.
 - They compare the code with plain descriptions of what's right, so they'd share a mistake in one:
   src/meaning.stet for a message, src/amount.stet for arithmetic, src/output.stet for the text,
   src/tabular.stet for cells, and the top of src/paths.stet and src/stored.stet for paths and bits.
-- They start from the parsed layout. Of its parsing, only two steps are proved: turning digits into
-  a number, and telling whether a field's bits can hold an integer.
-- They take the lines of the file as Stet's library splits them, and end where the text is handed to
-  it. Its csv package quotes a table's cells. An error in reading or writing ends the command.
-- They don't cover time, memory or the stack, a number with over 2^56 decimal places, or a file with
-  2^63 lines. One message's readings are all held in memory until it's known to be whole.
 
-**Checked at run time:** the limits on a layout's nesting and the length of its lines, which keep
-decoding within the stack.
+**Checked at run time:** the limits on a layout's nesting and the length of its lines.
 
-**Only tested:** the rest of parsing a layout, including precedence, line breaks, line numbers and
-refusing a wrong `missing N`; finding names that clash, which is what stops an earlier field from
-standing in for a missing one of its name; the wording, order and printing of a layout's problems;
-that the numbers in the headings count up from 1 through a file; the count of damaged messages; the
-command line and the exit codes; and that a huge count ends quickly. For a table: finding GROUP;
-which columns there are, with their headings and order; that rows come in the order of their rounds;
-and that none is repeated, or added for an outer round or a message that has inner rows.
+**Only tested:**
+- The rest of parsing a layout, including minus signs, precedence, line breaks, line numbers and
+  refusing a wrong `missing N`.
+- The wording, order and printing of a layout's problems.
+- The command line, the exit codes, the count of damaged messages, and that message and line numbers
+  count up from 1 through a file.
+- That a huge count ends quickly, and that a layout within the limits doesn't overflow the stack.
+- For a table: finding GROUP, and which columns there are, with their headings and order. Also that
+  rows come in the order of their rounds, that none is repeated, and that a message or an outer round
+  with inner rows gets no extra row of its own.
 
 The tests compare the layout's checks with a model that follows each path, and parse generated
 expressions back to their trees. They also pack values into generated layouts, with code that
