@@ -107,6 +107,31 @@ test "damaged messages are reported, and the others still decode" with scenarios
   })
 }
 
+const two_bytes = "a: unsigned 8\nb: unsigned 8\n"
+
+test "hex without its leading zeros is damaged" with scenarios {
+  input = "7 1f 3\n07 1f\n0 7 1 f\n071\tf\n  07\t1f03 # 1 2 3\n7 1f\n7 1z 3\n7 1\n"
+  stdout = """
+    message 1 (line 1): damaged: it has a space inside a byte
+    message 2 (line 2): ok
+      a = 7
+      b = 31
+    message 3 (line 3): damaged: it has a space inside a byte
+    message 4 (line 4): damaged: it has a space inside a byte
+    message 5 (line 5): ok, with 1 byte left unread
+      a = 7
+      b = 31
+    message 6 (line 6): damaged: it has an odd number of hex digits
+    message 7 (line 7): damaged: it has a character that isn't a hex digit
+    message 8 (line 8): damaged: it has a space inside a byte
+
+    """
+  with_layout(two_bytes, () => {
+    expect run_command("decode layout -", input: input)
+      == CommandResult { exit_code: 1, stdout, stderr: "buoy: damaged messages: 6 of 8\n" }
+  })
+}
+
 test "a comment doesn't swallow the messages after a lone CR" with scenarios {
   with_layout(two_fields, () => {
     expect run_command("decode layout -", input: "# from the pier\r1001\r2800\r") == CommandResult {
