@@ -9,6 +9,14 @@ pub spec fn digits_in(line: [u8]) -> List<u8> {
   line.cut('#').0.filter(byte => byte != ' ' and byte != '\t')
 }
 
+// Whether a blank comes between the two digits of a byte.
+pub spec fn splits_a_byte(line: [u8]) -> Bool {
+  hex = line.cut('#').0
+  any at in 0..hex.size {
+    hex[at] is ' ' | '\t' and hex[..at].count(byte => byte is not ' ' | '\t') % 2 == 1
+  }
+}
+
 // Whether a person may see more than one line here.
 spec fn is_broken(line: [u8]) -> Bool {
   any mark in ["\u{b}", "\u{c}", "\r", "\u{85}", "\u{2028}", "\u{2029}"] {

@@ -55,6 +55,11 @@ pub fn Reporter.read_line(edit self, layout: Layout, line: [u8]) -> Message? {
       and decoder.entries(message.readings) == output.readings(layout.items, line)
   }
 
+  // Digits that were written apart are never read as one byte.
+  claim if output.splits_a_byte(line) {
+    result is some(message) and message.readings.is_empty() and @damaged > old @damaged
+  }
+
   @lines += 1
   digits = line.cut('#').0.filter(byte => byte is not ' ' | '\t')
   prove digits == output.digits_in(line)

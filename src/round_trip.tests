@@ -55,3 +55,25 @@ test "fields are often missing, inside groups and outside them, and their messag
 
   for depth in 0..=2 { expect missing.count(name => name.count(".") == depth) >= 10 }
 }
+
+test "blanks change nothing between a message's bytes, and damage it inside one" (seed: u64) {
+  var rng = random.new(seed)
+  design = Design.random(edit rng)
+  message = design.random_message(edit rng)
+  hex = message.hex()
+
+  // Each gap is a number of digits from the start.
+  gaps = List.filled_by(rng.below(4), _ => rng.below(hex.size + 1))
+  var line = hex
+  for gap in reverse gaps.sorted() {
+    line.insert(gap, if rng.below(2) == 0 { " " } else { "\t" })
+  }
+
+  var reporter = Reporter.new()
+  expect reporter.report_line(layout.load(design.source()), line)
+    == if gaps.all(gap => gap % 2 == 0) {
+      "message 1 (line 1): ok\n{message.readings}"
+    } else {
+      "message 1 (line 1): damaged: it has a space inside a byte\n"
+    }
+}
