@@ -26,8 +26,11 @@
     condition sees it. Every other stored value gives the reading that it would without `missing`.
 11. The fields after a missing one are read from the same bits as if it had held a reading, and the
     message has the same status.
+12. A message with a space or a tab inside a byte never gives readings.
 
 ## Other rules
+- A line with several faults is reported for the first of these: a stray line break, a character that
+  isn't hex, an odd number of digits, a space inside a byte, and whatever decoding finds.
 - A message with whole bytes left over is ok, and its status says how many weren't read.
 - Every way through the branches counts as possible, even if its conditions contradict each other.
   So a count that's read under `if mode == 1` can't be used under a second `if mode == 1`.

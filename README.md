@@ -56,8 +56,9 @@ And `decode` prints:
 | 3 | The layout was rejected, and nothing was decoded. |
 
 ## Messages
-A file has one message on each line, in hex. Spaces, blank lines and `#` comments are ignored. Give
-`-` as the file to read standard input.
+A file has one message on each line, in hex. Blank lines, `#` comments, and spaces or tabs between
+bytes are ignored. Each byte needs both of its digits, side by side, so `07 1f 03` is a message and
+`7 1f 3` is damaged. Give `-` as the file to read standard input.
 
 Lines end in LF or CR LF. Any other line break inside a line, such as a lone CR, makes it a damaged
 message, even in a comment. In a layout, it gets the layout rejected.
@@ -171,6 +172,7 @@ That gets the layout rejected, as a field from just one branch does.
   its bytes is a blank line, and isn't reported.
 - What's printed for a message, apart from its number and line number, depends only on the layout
   and its own line of hex. It's all of its readings, or else why it's damaged and none of them.
+- A message with a space or a tab inside a byte is damaged, and gives no readings.
 - `decode` reads both files to the end. Each line that isn't blank or a comment is reported once, in
   order, whatever was damaged before it. Nothing else goes to standard output.
 - Decoding a message always ends. Neither that nor wording its report can crash.

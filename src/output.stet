@@ -29,7 +29,7 @@ pub spec fn is_message(line: [u8]) -> Bool { is_broken(line) or not digits_in(li
 
 pub spec fn is_damaged(items: [Item], line: [u8]) -> Bool {
   if not is_message(line) { return false }
-  if is_broken(line) { return true }
+  if is_broken(line) or splits_a_byte(line) { return true }
   message = codec.hex_decoded(digits_in(line)) else return true
   meaning.of_message(message, items) is :damaged(_)
 }
@@ -44,6 +44,8 @@ pub spec fn status(items: [Item], line: [u8]) -> List<u8> {
 
   digits = digits_in(line)
   message = codec.hex_decoded(digits) else return "damaged: " + hex_fault(digits)
+  if splits_a_byte(line) { return "damaged: it has a space inside a byte" }
+
   match meaning.of_message(message, items) {
     :whole(end) => whole_status((8 * message.size - end.position) / 8)
     :damaged(fault) => "damaged: " + reason(fault)
@@ -53,7 +55,7 @@ pub spec fn status(items: [Item], line: [u8]) -> List<u8> {
 pub spec fn readings(items: [Item], line: [u8]) -> List<Entry> {
   claim if is_damaged(items, line) { result.is_empty() }
 
-  if is_broken(line) { return [] }
+  if is_broken(line) or splits_a_byte(line) { return [] }
   message = codec.hex_decoded(digits_in(line)) else return []
   :whole(end) = meaning.of_message(message, items) else return []
   end.readings

@@ -17,7 +17,7 @@ pub type Reporter {
 // A damaged message has no readings, and its status says why.
 pub data Message { number: Int, line: Int, status: Text, readings: List<Reading> = [] }
 
-type BadHex = stray_break | not_a_digit | half_a_byte
+type BadHex = stray_break | not_a_digit | half_a_byte | split_byte
 
 pub fn Reporter.new() -> Reporter { Reporter {} }
 
@@ -61,7 +61,8 @@ pub fn Reporter.read_line(edit self, layout: Layout, line: [u8]) -> Message? {
   }
 
   @lines += 1
-  digits = line.cut('#').0.filter(byte => byte is not ' ' | '\t')
+  hex = line.cut('#').0
+  digits = hex.filter(byte => byte is not ' ' | '\t')
   prove digits == output.digits_in(line)
   has_stray_break = line_breaks.has_stray(line)
   if digits.is_empty() and not has_stray_break { return none }
@@ -69,13 +70,16 @@ pub fn Reporter.read_line(edit self, layout: Layout, line: [u8]) -> Message? {
   @messages += 1
   decoded = {
     if has_stray_break { fail BadHex.stray_break }
-    decoder.decode(layout, parse_hex(digits))
+    bytes = parse_hex(digits)
+    if has_split_byte(hex) { fail BadHex.split_byte }
+    decoder.decode(layout, bytes)
   } catch failure {
     @damaged += 1
     reason = match failure {
       BadHex(:stray_break) => "it has a line break that isn't LF or CR LF"
       BadHex(:not_a_digit) => "it has a character that isn't a hex digit"
       BadHex(:half_a_byte) => "it has an odd number of hex digits"
+      BadHex(:split_byte) => "it has a space inside a byte"
       Damage(damage) => describe_damage(damage)
     }
 
@@ -89,6 +93,22 @@ pub fn Reporter.read_line(edit self, layout: Layout, line: [u8]) -> Message? {
 fn parse_hex(digits: [u8]) -> List<u8> {
   if digits.any(digit => digit.to_digit(16) is none) { fail BadHex.not_a_digit }
   codec.from_hex(digits) else fail BadHex.half_a_byte
+}
+
+// In hex that has lost its leading zeros, such as "7 1f 3", the digits would pair up wrongly.
+fn has_split_byte(hex: [u8]) -> Bool {
+  var is_inside_byte = false
+  for at, byte in hex {
+    invariant is_inside_byte == (hex[..at].count(each => each is not ' ' | '\t') % 2 == 1)
+
+    if byte is not ' ' | '\t' {
+      is_inside_byte = not is_inside_byte
+    } else if is_inside_byte {
+      return true
+    }
+  }
+
+  false
 }
 
 fn describe_message(message: Message) -> Text {
