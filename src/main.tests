@@ -132,6 +132,25 @@ test "hex without its leading zeros is damaged" with scenarios {
   })
 }
 
+test "files that start with byte-order marks can be joined" with scenarios {
+  input = "\u{feff}0102\n\u{feff}0304\n\u{feff}# day 3\n\u{feff}\n\u{feff}\u{feff} 05 06\n"
+  stdout = """
+    message 1 (line 1): ok
+      a = 1
+      b = 2
+    message 2 (line 2): ok
+      a = 3
+      b = 4
+    message 3 (line 5): ok
+      a = 5
+      b = 6
+
+    """
+  with_layout(two_bytes, () => {
+    expect run_command("decode layout -", input: input) == CommandResult { stdout }
+  })
+}
+
 test "a comment doesn't swallow the messages after a lone CR" with scenarios {
   with_layout(two_fields, () => {
     expect run_command("decode layout -", input: "# from the pier\r1001\r2800\r") == CommandResult {
