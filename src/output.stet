@@ -61,6 +61,19 @@ pub spec fn readings(items: [Item], line: [u8]) -> List<Entry> {
   end.readings
 }
 
+// Whether two lines would be counted and printed alike, by `decode` and by `table`.
+spec fn are_alike(items: [Item], line: [u8], other: [u8]) -> Bool {
+  is_message(line) == is_message(other)
+    and is_damaged(items, line) == is_damaged(items, other)
+    and status(items, line) == status(items, other)
+    and readings(items, line) == readings(items, other)
+}
+
+// This holds of any line, so it covers any number of marks.
+pub proof fn leading_mark_changes_nothing(items: [Item], line: [u8]) {
+  claim are_alike(items, "\u{feff}".bytes + line, line)
+}
+
 pub spec fn whole_status(unread_bytes: Int) -> List<u8> {
   note = if unread_bytes > 0 {
     ", with " + counted(unread_bytes, "byte") + " left unread"
