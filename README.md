@@ -63,6 +63,9 @@ bytes are ignored. Each byte needs both of its digits, side by side, so `07 1f 0
 Lines end in LF or CR LF. Any other line break inside a line, such as a lone CR, makes it a damaged
 message, even in a comment. In a layout, it gets the layout rejected.
 
+Byte-order marks at the very start of a line of messages are ignored, so files that have them can be
+joined. Anywhere else, outside a comment, a mark is damage.
+
 Bits are read from the highest bit of the first byte, and a field's highest bit comes first. Signed
 fields are two's complement. Spare bits and the bits that fill up the last byte may hold anything.
 
@@ -173,6 +176,7 @@ That gets the layout rejected, as a field from just one branch does.
 - What's printed for a message, apart from its number and line number, depends only on the layout
   and its own line of hex. It's all of its readings, or else why it's damaged and none of them.
 - A message with a space or a tab inside a byte is damaged, and gives no readings.
+- Byte-order marks at the start of a line of messages change nothing that's printed.
 - `decode` reads both files to the end. Each line that isn't blank or a comment is reported once, in
   order, whatever was damaged before it. Nothing else goes to standard output.
 - Decoding a message always ends. Neither that nor wording its report can crash.

@@ -151,6 +151,18 @@ test "files that start with byte-order marks can be joined" with scenarios {
   })
 }
 
+test "a mark that isn't at the very start of a line is damage, except in a comment" with scenarios {
+  line = each(" \u{feff}0102", "01\u{feff}02", "0102\u{feff}", "\u{feff} \u{feff}# day 3")
+  stdout = """
+    message 1 (line 2): damaged: it has a character that isn't a hex digit
+
+    """
+  with_layout(two_bytes, () => {
+    expect run_command("decode layout -", input: "# \u{feff}0102\n{line}\n")
+      == CommandResult { exit_code: 1, stdout, stderr: "buoy: damaged messages: 1 of 1\n" }
+  })
+}
+
 test "a comment doesn't swallow the messages after a lone CR" with scenarios {
   with_layout(two_fields, () => {
     expect run_command("decode layout -", input: "# from the pier\r1001\r2800\r") == CommandResult {

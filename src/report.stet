@@ -61,10 +61,11 @@ pub fn Reporter.read_line(edit self, layout: Layout, line: [u8]) -> Message? {
   }
 
   @lines += 1
-  hex = line.cut('#').0
+  content = without_marks(line)
+  hex = content.cut('#').0
   digits = hex.filter(byte => byte is not ' ' | '\t')
   prove digits == output.digits_in(line)
-  has_stray_break = line_breaks.has_stray(line)
+  has_stray_break = line_breaks.has_stray(content)
   if digits.is_empty() and not has_stray_break { return none }
 
   @messages += 1
@@ -88,6 +89,20 @@ pub fn Reporter.read_line(edit self, layout: Layout, line: [u8]) -> Message? {
 
   status = describe_whole(decoded.unread_bytes)
   Message { number: @messages, line: @lines, status, readings: take decoded.readings }
+}
+
+// Joining files leaves their byte-order marks at the starts of lines.
+fn without_marks(line: [u8]) -> [u8] {
+  claim result == output.unmarked(line)
+
+  var rest = line
+  while rest.strip_prefix("\u{feff}") is some(after) {
+    invariant output.unmarked(rest) == output.unmarked(line)
+
+    rest = after
+  }
+
+  rest
 }
 
 fn parse_hex(digits: [u8]) -> List<u8> {
