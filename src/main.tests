@@ -163,6 +163,44 @@ test "a mark that isn't at the very start of a line is damage, except in a comme
   })
 }
 
+test "a leftover CR at the end of a line is ignored" with scenarios {
+  input = "0102\r\r\n\r\r\n0304\r \t\n# note\r\r\n0506\r"
+  stdout = """
+    message 1 (line 1): ok
+      a = 1
+      b = 2
+    message 2 (line 3): ok
+      a = 3
+      b = 4
+    message 3 (line 5): ok
+      a = 5
+      b = 6
+
+    """
+  with_layout(two_bytes, () => {
+    expect run_command("decode layout -", input: input) == CommandResult { stdout }
+  })
+}
+
+test "table ignores marks and CRs at the edges of a line, and nowhere else" with scenarios {
+  input = "0102\r0304\r\n0102\u{feff}0304\n \u{feff}0102\n0102\r# note\n"
+    + "\u{feff}7 1f 3\r\r\n\u{feff}07 1f\r\r\n\r"
+  stdout = """
+    message number,line number,message status,a,b
+    1,1,damaged: it has a line break that isn't LF or CR LF,,
+    2,2,damaged: it has a character that isn't a hex digit,,
+    3,3,damaged: it has a character that isn't a hex digit,,
+    4,4,damaged: it has a line break that isn't LF or CR LF,,
+    5,5,damaged: it has a space inside a byte,,
+    6,6,ok,7,31
+
+    """
+  with_layout(two_bytes, () => {
+    expect run_command("table layout -", input: input)
+      == CommandResult { exit_code: 1, stdout, stderr: "buoy: damaged messages: 5 of 6\n" }
+  })
+}
+
 test "a comment doesn't swallow the messages after a lone CR" with scenarios {
   with_layout(two_fields, () => {
     expect run_command("decode layout -", input: "# from the pier\r1001\r2800\r") == CommandResult {
