@@ -81,6 +81,12 @@ pub proof fn leading_mark_changes_nothing(items: [Item], line: [u8]) {
   claim are_alike(items, "\u{feff}".bytes + line, line)
 }
 
+pub proof fn trailing_crs_change_nothing(items: [Item], line: [u8], ending: [u8]) {
+  require every byte in ending { byte is '\r' | ' ' | '\t' }
+
+  claim are_alike(items, line + ending, line)
+}
+
 pub spec fn whole_status(unread_bytes: Int) -> List<u8> {
   note = if unread_bytes > 0 {
     ", with " + counted(unread_bytes, "byte") + " left unread"
