@@ -27,7 +27,8 @@
 11. The fields after a missing one are read from the same bits as if it had held a reading, and the
     message has the same status.
 12. A message with a space or a tab inside a byte never gives readings.
-13. Byte-order marks at the start of a line of messages change nothing that's printed.
+13. Byte-order marks at the start of a line of messages, and CRs at its end, change nothing that's
+    printed.
 
 ## Other rules
 - A line with several faults is reported for the first of these: a stray line break, a character that

@@ -60,8 +60,9 @@ A file has one message on each line, in hex. Blank lines, `#` comments, and spac
 bytes are ignored. Each byte needs both of its digits, side by side, so `07 1f 03` is a message and
 `7 1f 3` is damaged. Give `-` as the file to read standard input.
 
-Lines end in LF or CR LF. Any other line break inside a line, such as a lone CR, makes it a damaged
-message, even in a comment. In a layout, it gets the layout rejected.
+Lines end in LF or CR LF. A CR with only spaces, tabs and other CRs after it on its line is ignored,
+so a line of just those is blank. Any other line break inside a line, such as a lone CR, makes it a
+damaged message, even in a comment. In a layout, it gets the layout rejected.
 
 Byte-order marks at the very start of a line of messages are ignored, so files that have them can be
 joined. Anywhere else, outside a comment, a mark is damage.
@@ -176,7 +177,8 @@ That gets the layout rejected, as a field from just one branch does.
 - What's printed for a message, apart from its number and line number, depends only on the layout
   and its own line of hex. It's all of its readings, or else why it's damaged and none of them.
 - A message with a space or a tab inside a byte is damaged, and gives no readings.
-- Byte-order marks at the start of a line of messages change nothing that's printed.
+- Byte-order marks at the start of a line of messages, and CRs, spaces and tabs at its end, change
+  nothing that's printed.
 - `decode` reads both files to the end. Each line that isn't blank or a comment is reported once, in
   order, whatever was damaged before it. Nothing else goes to standard output.
 - Decoding a message always ends. Neither that nor wording its report can crash.

@@ -4,6 +4,7 @@ import codec
 import ./meaning { Entry, Fault }
 import ./syntax { Item }
 
+const blanks_and_cr = ascii_set(" \t\r")
 const white_space = ascii_set(" \t\n\r\u{c}")
 
 // A line without the byte-order marks at its start.
@@ -11,14 +12,17 @@ pub spec fn unmarked(line: [u8]) -> [u8] {
   if line.strip_prefix("\u{feff}") is some(rest) { unmarked(rest) } else { line }
 }
 
+// A line without those marks, or the CRs and blanks at its end.
+pub spec fn content_of(line: [u8]) -> [u8] { unmarked(line.trim_end_chars(blanks_and_cr)) }
+
 // A line without its comment and its blanks.
 pub spec fn digits_in(line: [u8]) -> List<u8> {
-  unmarked(line).cut('#').0.filter(byte => byte != ' ' and byte != '\t')
+  content_of(line).cut('#').0.filter(byte => byte != ' ' and byte != '\t')
 }
 
 // Whether a blank comes between the two digits of a byte.
 pub spec fn splits_a_byte(line: [u8]) -> Bool {
-  hex = unmarked(line).cut('#').0
+  hex = content_of(line).cut('#').0
   any at in 0..hex.size {
     hex[at] is ' ' | '\t' and hex[..at].count(byte => byte is not ' ' | '\t') % 2 == 1
   }
@@ -27,7 +31,7 @@ pub spec fn splits_a_byte(line: [u8]) -> Bool {
 // Whether a person may see more than one line here.
 spec fn is_broken(line: [u8]) -> Bool {
   any mark in ["\u{b}", "\u{c}", "\r", "\u{85}", "\u{2028}", "\u{2029}"] {
-    unmarked(line).trim_end_chars(white_space).contains(mark)
+    content_of(line).trim_end_chars(white_space).contains(mark)
   }
 }
 

@@ -19,6 +19,9 @@ pub data Message { number: Int, line: Int, status: Text, readings: List<Reading>
 
 type BadHex = stray_break | not_a_digit | half_a_byte | split_byte
 
+// A CR is left at the end of a line if its file has lost the last LF, or has CR CR LF for CR LF.
+const line_padding = ascii_set("\r \t")
+
 pub fn Reporter.new() -> Reporter { Reporter {} }
 
 // Returns what to print for the file's next line, which is nothing for a blank line or a comment.
@@ -61,7 +64,7 @@ pub fn Reporter.read_line(edit self, layout: Layout, line: [u8]) -> Message? {
   }
 
   @lines += 1
-  content = without_marks(line)
+  content = without_marks(line.trim_end_chars(line_padding))
   hex = content.cut('#').0
   digits = hex.filter(byte => byte is not ' ' | '\t')
   prove digits == output.digits_in(line)
