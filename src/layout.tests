@@ -70,6 +70,29 @@ test "a field that may be missing isn't held against another of its name" {
     == ["3: 'n' isn't read on every path to here (see line 2)"]
 }
 
+test "a missing value is only blamed if its branch can lead to the use" {
+  start = "mode: unsigned 8\nif mode == 1 \{\nn: unsigned 8 missing 255\n} else \{"
+  use = `repeat g[n] { x: unsigned 8 }`
+  expect problems([start, `if mode == 2 { n: unsigned 8 }`, use, "}"])
+    == ["6: 'n' isn't read on every path to here (see line 5)"]
+  expect problems([start, use, "}"]) == ["5: 'n' isn't read on every path to here (see line 3)"]
+  expect problems([start, "n: unsigned 8", "}", use])
+    == ["7: 'n' isn't read on every path to here (see line 3, where it may be missing)"]
+}
+
+test "a missing value on the use's own line is only blamed if it can lead to the use" {
+  cannot_lead = each(
+    `if n { n: signed 3 missing 0 }`,
+    `if 1 { if n {} } else { n: signed 3 missing 0 }`,
+    `if 1 { n: signed 3 missing 0 } else if n {}`,
+  )
+  expect problems([cannot_lead]) == ["1: 'n' isn't read on every path to here (see line 1)"]
+
+  // Just one of line 3's two uses comes after the missing value.
+  expect problems([`if 1 {`, "n: signed 3 missing 0", `if n {} } else if n {}`])
+    == ["3: 'n' isn't read on every path to here (see line 2, where it may be missing)"]
+}
+
 test "an earlier field can't stand in for a missing one of its name" {
   expect problems(["n: signed 3", `repeat g[2] {`, "n: signed 3 missing 0", `if n {}`, "}"])
     == ["3: the name 'n' is already taken on line 1"]
