@@ -36,6 +36,9 @@
 - A message with whole bytes left over is ok, and its status says how many weren't read.
 - Every way through the branches counts as possible, even if its conditions contradict each other.
   So a count that's read under `if mode == 1` can't be used under a second `if mode == 1`.
+- Such a rejection points to the nearest field of that name, in any branch. If a field of that name
+  in the same group has `missing`, and some path goes through it to the use, it points to the last
+  of those instead, and says that it may be missing.
 - A message or a field has no size limit.
 - A reading has as many decimal places as its scale or its offset was written with, whichever has
   more. A scale is a decimal, so one such as 1/60 can only be approximated.

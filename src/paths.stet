@@ -86,7 +86,7 @@ fn summarize_item(item: Item) -> Summary {
   }
 }
 
-fn uses_in(expression: Expression) -> Set<Name> {
+pub fn uses_in(expression: Expression) -> Set<Name> {
   claim every use: Name { result.has(use) == mentions(expression, use) }
 
   match expression {
