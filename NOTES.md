@@ -1,11 +1,5 @@
 # Notes
 
-## Open questions
-- Should a condition or a length be able to use a field that has `missing`? The ticket doesn't say.
-  It does say that such a field may count as not read, like one in a branch that wasn't taken, so
-  rule 1 rejects the layout. Any value that stood in for it would break rule 10 or 11, and a missing
-  value isn't damage. To allow it, the language would need a way to ask whether a field is missing.
-
 ## Rules that must always hold
 1. A layout is rejected before any decoding, with the line named, if a length or a condition uses a
    field that isn't read on every path to it. A field that has `missing` may not be read, so it

@@ -74,6 +74,10 @@ A message is damaged if it ends early, isn't whole bytes of hex, gives a group a
 negative or has a fraction, or causes a division by zero. It gets one line that says why, and no
 readings.
 
+Some losses can't be told from a good file:
+- Two messages that lose the line break between them count as one, with bytes left unread.
+- A message that's joined to a comment, or starts with a garbled `#`, is lost unreported.
+
 ## Tables
 `buoy table LAYOUT MESSAGES [--group GROUP]` prints CSV. It checks the layout, reads the messages,
 counts damage and exits as `decode` does. With `--group profile`, the example above gives:
