@@ -100,3 +100,9 @@ test "a huge length ends at once, whether or not its rounds read anything" {
   expect decoded(source, "7fffffffffffffffff") == "on=0 n=2361183241434822606847"
   expect decoded(source, "ffffffffffffffffff00") fails :ends_early("g[1].h[9].spare", 1, 0)
 }
+
+test "a length that's too large for an Int isn't cut down to its low bits" {
+  source = "n: unsigned 72\nrepeat g[n] \{ spare 8 }"
+  expect decoded(source, "010000000000000002AABB") fails :ends_early("g[3].spare", 8, 0)
+  expect decoded(source, "000000000000000002AABB") == "n=2"
+}
