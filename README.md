@@ -222,15 +222,17 @@ That gets the layout rejected, as a field from just one branch does.
 - The wording, order and printing of a layout's problems.
 - The command line, the exit codes, the count of damaged messages, and that message and line numbers
   count up from 1 through a file.
-- That a huge count ends quickly, and that a layout within the limits doesn't overflow the stack.
+- That a huge count ends quickly, even one that's millions of bits wide. But arithmetic on such a
+  field inside a group is done again in every round, and can be very slow (see NOTES.md).
+- That a layout within the limits doesn't overflow the stack.
 - For a table: finding GROUP, and which columns there are, with their headings and order. Also that
   rows come in the order of their rounds, that none is repeated, and that a message or an outer round
   with inner rows gets no extra row of its own.
 
-The tests compare the layout's checks with a model that follows each path, and parse generated
-expressions back to their trees. They also pack values into generated layouts, with code that
-shares nothing with the descriptions above. Those messages are decoded whole, cut short at every
-digit, and mixed with damaged ones in one file. Their conditions and lengths use signed and scaled
-fields, fields from outer blocks, and fields that both branches read. Other fields have a missing
-value, and often hold it or one next to it. Their tables are compared with a model that works from
-the values that were packed.
+The tests compare the layout's checks, and which `missing` a rejection blames, with a model that
+follows each path, and parse generated expressions back to their trees. They also pack values into
+generated layouts, with code that shares nothing with the descriptions above. Those messages are
+decoded whole, with blanks put in, cut short at every digit, and mixed with damaged ones in one file.
+Their conditions and lengths use signed and scaled fields, fields from outer blocks, and fields that
+both branches read. Other fields have a missing value, and often hold it or one next to it. Their
+tables are compared with a model that works from the values that were packed.

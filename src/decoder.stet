@@ -135,7 +135,7 @@ fn Decoder.read_item(edit self, item: Item, prefix: Str, edit scope: List<Bindin
   match item {
     :field(field) => {
       value = @read_field(field, prefix) else return
-      scope.push(Binding { name: field.name.text, value })
+      scope.push(Binding { name: field.name.text, value: Frozen.of(value) })
     }
     :spare(width) => @skip(width, prefix)
     :choice(choice) => {
@@ -161,12 +161,12 @@ fn Decoder.read_group(edit self, group: Group, prefix: Str, edit scope: List<Bin
 
   name = "{prefix}{group.name.text}"
   length = value_of(group.length, group.name.line, scope)
-  if not length.is_count() { fail Damage.bad_length(name, length) }
+  if not length.is_count() { fail Damage.bad_length(name, length.value) }
 
   spec count = length.amount().count() else 0
   outer_size = scope.size
   var round = 1
-  while Number.of_int(round).compare(length) <= 0 {
+  while Number.of_int(round).compare(length.value) <= 0 {
     // No round sees the fields of an earlier one.
     invariant scope == old scope
     invariant meant == meaning.of_rounds(@message, group, name, round, count, @progress(scope))
@@ -189,7 +189,7 @@ fn Decoder.read_group(edit self, group: Group, prefix: Str, edit scope: List<Bin
   }
 }
 
-fn value_of(expression: Expression, line: Int, scope: [Binding]) -> Number {
+fn value_of(expression: Expression, line: Int, scope: [Binding]) -> Frozen<Number> {
   proved require every use: Name {
     if evaluate.mentions(expression, use) { binds(scope, use.text) }
   }

@@ -3,8 +3,9 @@ import ./meaning { Known }
 import ./number { Number }
 import ./syntax { Expression, Name, Operator }
 
-// A field that has been read, with its measurement.
-pub data Binding { name: Text, value: Number }
+// A field that has been read, with its measurement. That's shared and not copied, since it may be
+// huge, and be used in every round of a group.
+pub data Binding { name: Text, value: Frozen<Number> }
 
 pub data DivisionByZero {}
 
@@ -25,7 +26,7 @@ pub spec fn mentions(expression: Expression, name: Name) -> Bool {
 }
 
 // A true condition is 1 and a false one is 0.
-pub fn evaluate(expression: Expression, scope: [Binding]) -> Number {
+pub fn evaluate(expression: Expression, scope: [Binding]) -> Frozen<Number> {
   proved require every name: Name {
     if mentions(expression, name) { binds(scope, name.text) }
   }
@@ -36,20 +37,20 @@ pub fn evaluate(expression: Expression, scope: [Binding]) -> Number {
   }
 
   match expression {
-    :constant(value) => value
+    :constant(value) => Frozen.of(value)
     :field(name) => look_up(scope, name)
     :operation(operator, left, right) => {
       first = evaluate(left, scope)
 
       // Stopping here lets `n != 0 and total div n > 2` guard its own division.
-      if operator is :both and first.is_zero() { return truth(false) }
-      if operator is :either and not first.is_zero() { return truth(true) }
-      apply(operator, first, evaluate(right, scope))
+      if operator is :both and first.is_zero() { return Frozen.of(truth(false)) }
+      if operator is :either and not first.is_zero() { return Frozen.of(truth(true)) }
+      Frozen.of(apply(operator, first.value, evaluate(right, scope).value))
     }
   }
 }
 
-fn look_up(scope: [Binding], name: Name) -> Number {
+fn look_up(scope: [Binding], name: Name) -> Frozen<Number> {
   proved require binds(scope, name.text)
   claim never panics
   claim any binding in scope { binding.name == name.text and binding.value == result }

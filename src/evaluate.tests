@@ -9,7 +9,10 @@ fn value_of(source: Str) -> Text {
   expression = parser.parse_expression(edit input)
   expect input.peek().kind == :line_end
   sea = Number { ..Number.of_int(-150), places: 2 }
-  scope = [Binding { name: "n", value: Number.of_int(6) }, Binding { name: "sea", value: sea }]
+  scope = [
+    Binding { name: "n", value: Frozen.of(Number.of_int(6)) },
+    Binding { name: "sea", value: Frozen.of(sea) },
+  ]
 
   // As in the real program, an expression is only evaluated once its names have been checked.
   choice = Choice { line: 1, condition: expression, then: [], otherwise: [] }

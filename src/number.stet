@@ -94,7 +94,11 @@ pub fn Number.compare(self, other: Number) -> Int {
   claim (result == 0) == @amount().is_level_with(other.amount())
 
   proof order_at_common_places(self, other)
-  @minus(other).units.sign()
+
+  // A loop may compare a huge count in every round, so only the side with fewer places is copied.
+  if @places < other.places { return @units_at(other.places).compare(other.units) }
+  if @places > other.places { return @units.compare(other.units_at(@places)) }
+  @units.compare(other.units)
 }
 
 pub fn Number.is_zero(self) -> Bool { @units.is_zero() }
@@ -104,9 +108,9 @@ pub fn Number.is_count(self) -> Bool {
   claim result == (@amount().count() is not none)
 
   proof Integer.equals_by_value(@units, Integer.from_int(0))
-  not @units.negative
-    and @divided_by(Number.of_int(1)) is some(division)
-    and division.remainder.is_zero()
+  if @units.negative { return false }
+  if @places == 0 { return true }  // This spares a huge count the division.
+  @divided_by(Number.of_int(1)) is some(division) and division.remainder.is_zero()
 }
 
 // Turns a stored integer into a measurement.
