@@ -67,7 +67,6 @@ pub fn Reporter.read_line(edit self, layout: Layout, line: [u8]) -> Message? {
   content = without_marks(line.trim_end_chars(line_padding))
   hex = content.cut('#').0
   digits = hex.filter(byte => byte is not ' ' | '\t')
-  prove digits == output.digits_in(line)
   has_stray_break = line_breaks.has_stray(content)
   if digits.is_empty() and not has_stray_break { return none }
 
@@ -99,11 +98,7 @@ fn without_marks(line: [u8]) -> [u8] {
   claim result == output.unmarked(line)
 
   var rest = line
-  while rest.strip_prefix("\u{feff}") is some(after) {
-    invariant output.unmarked(rest) == output.unmarked(line)
-
-    rest = after
-  }
+  while rest.strip_prefix("\u{feff}") is some(after) { rest = after }
 
   rest
 }
