@@ -4,10 +4,10 @@
 - Does rule 7 cover arithmetic that a layout does on an absurdly wide field inside a group? It's
   worked out in every round, so it takes the field's width times the number of rounds. With
   `n: unsigned 100000` and `repeat g[n] { if n mod 2 { spare 1 } }`, a line of 25,000 `ff` bytes
-  takes a second, and ten times the width and the bytes take a hundred times as long. So it goes for
-  comparing such a field with another as wide, or with a number that has more decimal places, and for
-  an inner length that's that wide and has decimal places. A cache would only help where every round
-  does the same sum. Ruling it all out would take a limit on widths, and the owner wants none.
+  takes a second, and ten times the width and the bytes take a hundred times as long. The same goes
+  for comparing such a field with one that's nearly equal or has more decimal places, and for using
+  it as an inner length if it has decimal places. A cache would only help where every round does the
+  same sum. Ruling it all out would take a limit on widths, and the owner wants none.
 
 ## Rules that must always hold
 1. A layout is rejected before any decoding, with the line named, if a length or a condition uses a

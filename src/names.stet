@@ -121,10 +121,10 @@ pub fn FieldIndex.explain_unread(self, use: Name) -> Text {
   places = @places.get(use.text) else return "no field is named '{use.text}'"
   nearest = places.last_where(place => place.line <= use.line)
     else return "'{use.text}' isn't read until line {places[0].line}"
+  points = @uses.get(use) else panic("the use is in the layout that was indexed")
   inside = if nearest.group is some(group) { ", inside the group '{group}'" } else { "" }
 
   // If several branches read the name, the one where it may be missing needn't be the nearest.
-  points = @uses.get(use) else panic("the use is in the layout that was indexed")
   doubtful = places.last_where(
     place => place.may_be_missing
       and place.group == nearest.group
