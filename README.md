@@ -141,6 +141,12 @@ Saved as bad.layout, that's rejected with:
 
 A field inside a group can be used later in the same round of that group, and nowhere else.
 
+No count can hang the command by the number of rounds that it asks for. But a condition or a length
+inside a group is worked out in every round, so arithmetic or a comparison there may be slow if its
+field is very wide. With `n: unsigned 100000` and `repeat g[n] { if n mod 2 { spare 1 } }`, a message
+of 25,000 `ff` bytes takes about a second. Ten times the width and the bytes take a hundred times as
+long.
+
 ### Missing values
 A buoy whose sensor has died still sends the field, filled with an agreed value. `missing N` says
 which:
@@ -223,7 +229,7 @@ That gets the layout rejected, as a field from just one branch does.
 - The command line, the exit codes, the count of damaged messages, and that message and line numbers
   count up from 1 through a file.
 - That a huge count ends quickly, even one that's millions of bits wide. But arithmetic on such a
-  field inside a group is done again in every round, and can be very slow (see NOTES.md).
+  field inside a group is done again in every round, and can be very slow.
 - That a layout within the limits doesn't overflow the stack.
 - For a table: finding GROUP, and which columns there are, with their headings and order. Also that
   rows come in the order of their rounds, that none is repeated, and that a message or an outer round
