@@ -93,6 +93,15 @@ test "a missing value on the use's own line is only blamed if it can lead to the
     == ["3: 'n' isn't read on every path to here (see line 2, where it may be missing)"]
 }
 
+test "the hint about a missing value tells groups apart only by their own names" {
+  nested = `repeat a[2] { repeat g[2] { n: signed 3 missing 0 } }`
+  start = "3: 'n' isn't read on every path to here"
+  expect problems([nested, `repeat g[2] { n: signed 3 }`, `if n {}`])
+    == ["{start} (see line 1, inside the group 'g', where it may be missing)"]
+  expect problems([nested, `repeat h[2] { n: signed 3 }`, `if n {}`])
+    == ["{start} (see line 2, inside the group 'h')"]
+}
+
 test "an earlier field can't stand in for a missing one of its name" {
   expect problems(["n: signed 3", `repeat g[2] {`, "n: signed 3 missing 0", `if n {}`, "}"])
     == ["3: the name 'n' is already taken on line 1"]

@@ -18,6 +18,13 @@ test "tokens know their lines, and comments are dropped" {
 
 test "a file from Windows reads the same" { expect listed("\u{feff}a\r\nb\r\n") == "1:a 2:b" }
 
+test "a byte-order mark is refused at the start of any line but the first" {
+  expect listed("\u{feff}a\n\u{feff}b") fails Problem {
+    line: 2,
+    message: "unexpected character U+FEFF",
+  }
+}
+
 test "quoted text may hold anything printable, and is never a keyword" {
   expect listed(`unit "°C # dry"`) == "1:unit 1:°C # dry"
   expect not tokenize(`"if"`).is_at("if")
