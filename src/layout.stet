@@ -1,4 +1,5 @@
 // A layout that has passed every check. Only this module can make one.
+import ./hints { Hints }
 import ./names
 import ./parser
 import ./paths
@@ -62,7 +63,9 @@ fn unread_problems(items: [Item]) -> List<Problem> {
 
   claim every problem in result { has_unread_use(items, problem.line) }
 
-  index = names.FieldIndex.of(items)
-  paths.summarize(items).unread_uses
-    .map(use => Problem { line: use.line, message: index.explain_unread(use) })
+  uses = paths.summarize(items).unread_uses
+  if uses.is_empty() { return [] }
+
+  found = Hints.of(items, uses)
+  uses.map(use => Problem { line: use.line, message: found.explain(use) })
 }
