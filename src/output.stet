@@ -20,9 +20,10 @@ pub spec fn digits_in(line: [u8]) -> List<u8> {
   content_of(line).cut('#').0.filter(byte => byte != ' ' and byte != '\t')
 }
 
+pub spec fn splits_a_byte(line: [u8]) -> Bool { has_blank_in_byte(content_of(line).cut('#').0) }
+
 // Whether a blank comes between the two digits of a byte.
-pub spec fn splits_a_byte(line: [u8]) -> Bool {
-  hex = content_of(line).cut('#').0
+pub spec fn has_blank_in_byte(hex: [u8]) -> Bool {
   any at in 0..hex.size {
     hex[at] is ' ' | '\t' and hex[..at].count(byte => byte is not ' ' | '\t') % 2 == 1
   }

@@ -1,8 +1,7 @@
 // Turns the lines of a file of messages into messages, and into the text that `decode` prints.
-import codec
 import ./decoder { Damage, Reading }
+import ./hex_line { LineFault }
 import ./layout { Layout }
-import ./line_breaks
 import ./number
 import ./output
 
@@ -17,10 +16,8 @@ pub type Reporter {
 // A damaged message has no readings, and its status says why.
 pub data Message { number: Int, line: Int, status: Text, readings: List<Reading> = [] }
 
-type BadHex = stray_break | not_a_digit | half_a_byte | split_byte
-
-// A CR is left at the end of a line if its file has lost the last LF, or has CR CR LF for CR LF.
-const line_padding = ascii_set("\r \t")
+// All of a message that depends only on the layout and its own line.
+type Verdict { is_damaged: Bool, status: Text, readings: List<Reading> = [] }
 
 pub fn Reporter.new() -> Reporter { Reporter {} }
 
@@ -64,64 +61,25 @@ pub fn Reporter.read_line(edit self, layout: Layout, line: [u8]) -> Message? {
   }
 
   @lines += 1
-  content = without_marks(line.trim_end_chars(line_padding))
-  hex = content.cut('#').0
-  digits = hex.filter(byte => byte is not ' ' | '\t')
-  has_stray_break = line_breaks.has_stray(content)
-  if digits.is_empty() and not has_stray_break { return none }
-
+  Verdict { is_damaged, status, readings } = try judge_line(layout, line)
   @messages += 1
-  decoded = {
-    if has_stray_break { fail BadHex.stray_break }
-    bytes = parse_hex(digits)
-    if has_split_byte(hex) { fail BadHex.split_byte }
-    decoder.decode(layout, bytes)
-  } catch failure {
-    @damaged += 1
+  if is_damaged { @damaged += 1 }
+  Message { number: @messages, line: @lines, status, readings }
+}
+
+// Returns none for a blank line or a comment.
+fn judge_line(layout: Layout, line: [u8]) -> Verdict? {
+  decoded = decoder.decode(layout, try hex_line.parse(line)) catch failure {
     reason = match failure {
-      BadHex(:stray_break) => "it has a line break that isn't LF or CR LF"
-      BadHex(:not_a_digit) => "it has a character that isn't a hex digit"
-      BadHex(:half_a_byte) => "it has an odd number of hex digits"
-      BadHex(:split_byte) => "it has a space inside a byte"
+      LineFault(fault) => fault.reason
       Damage(damage) => describe_damage(damage)
     }
 
-    return Message { number: @messages, line: @lines, status: "damaged: {reason}" }
+    return Verdict { is_damaged: true, status: "damaged: {reason}" }
   }
 
   status = describe_whole(decoded.unread_bytes)
-  Message { number: @messages, line: @lines, status, readings: take decoded.readings }
-}
-
-// Joining files leaves their byte-order marks at the starts of lines.
-fn without_marks(line: [u8]) -> [u8] {
-  claim result == output.unmarked(line)
-
-  var rest = line
-  while rest.strip_prefix("\u{feff}") is some(after) { rest = after }
-
-  rest
-}
-
-fn parse_hex(digits: [u8]) -> List<u8> {
-  if digits.any(digit => digit.to_digit(16) is none) { fail BadHex.not_a_digit }
-  codec.from_hex(digits) else fail BadHex.half_a_byte
-}
-
-// In hex that has lost its leading zeros, such as "7 1f 3", the digits would pair up wrongly.
-fn has_split_byte(hex: [u8]) -> Bool {
-  var is_inside_byte = false
-  for at, byte in hex {
-    invariant is_inside_byte == (hex[..at].count(each => each is not ' ' | '\t') % 2 == 1)
-
-    if byte is not ' ' | '\t' {
-      is_inside_byte = not is_inside_byte
-    } else if is_inside_byte {
-      return true
-    }
-  }
-
-  false
+  Verdict { is_damaged: false, status, readings: take decoded.readings }
 }
 
 fn describe_message(message: Message) -> Text {
