@@ -6,6 +6,7 @@ import ./syntax { Choice, Expression, Field, Group, Item, Name, Operator }
 import ./tokens { Problem, Tokens }
 
 const keywords: List<Text> = ["if", "else", "repeat", "spare", "and", "or", "not", "div", "mod"]
+const field_options: List<Text> = ["scale", "offset", "unit", "missing"]
 const comparison_precedence = Operator.equal.precedence
 
 pub fn parse(source: [u8]) -> List<Item> {
@@ -93,15 +94,14 @@ fn parse_field(edit input: Tokens) -> Field {
   offset = if input.eat("offset") { parse_signed_number(edit input) } else { Number.of_int(0) }
   unit = if input.eat("unit") { parse_unit(edit input) } else { "" }
   missing = if input.eat("missing") { parse_missing(edit input, width, encoding) } else { none }
-  if missing is not none and ["scale", "offset", "unit", "missing"].any(word => input.is_at(word)) {
-    fail Problem { line: name.line, message: "'missing' has to come last, and at most once" }
-  }
-
-  if input.is_at("scale") or input.is_at("offset") or input.is_at("unit") {
-    fail Problem {
-      line: name.line,
-      message: "scale, offset and unit have to come in that order, and at most once each",
+  if field_options.any(option => input.is_at(option)) {
+    message = if missing is none {
+      "scale, offset and unit have to come in that order, and at most once each"
+    } else {
+      "'missing' has to come last, and at most once"
     }
+
+    fail Problem { line: name.line, message }
   }
 
   Field { name, encoding, width, scale, offset, unit, missing }
