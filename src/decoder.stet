@@ -1,4 +1,5 @@
 // Decodes one message into its readings.
+import ./amount { Amount }
 import ./evaluate { Binding, binds, known_in }
 import ./layout { Layout }
 import ./meaning { Entry, Fault, Progress }
@@ -215,9 +216,8 @@ fn Decoder.read_field(edit self, field: Field, prefix: Str) -> Number? {
   claim if succeeds and result is some(reading) {
     @readings.size == old @readings.size + 1
       and @readings.last()?.value == reading
-      and reading.places == max(field.scale.places, field.offset.places)
-      and reading.units.value()
-        == held * field.scale.shifted(reading.places) + field.offset.shifted(reading.places)
+      and reading.amount()
+        == Amount { units: held }.times(field.scale.amount()).plus(field.offset.amount())
   }
 
   name = "{prefix}{field.name.text}"

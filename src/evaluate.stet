@@ -53,7 +53,6 @@ pub fn evaluate(expression: Expression, scope: [Binding]) -> Frozen<Number> {
 fn look_up(scope: [Binding], name: Name) -> Frozen<Number> {
   proved require binds(scope, name.text)
   claim never panics
-  claim any binding in scope { binding.name == name.text and binding.value == result }
   claim meaning.latest(known_in(scope), name.text) == result.amount()
 
   binding = scope.last_where(binding => binding.name == name.text)

@@ -7,6 +7,7 @@ import ./amount { Amount }
 // The number `units / 10^places`. Trailing zeros are kept, since they show a sensor's resolution.
 pub data Number { units: Integer, places: Size = 0 }
 
+// Claims state the results of arithmetic as Amounts.
 pub spec fn Number.amount(self) -> Amount { Amount { units: @units.value(), places: @places } }
 
 pub fn Number.of_int(whole: Int) -> Number {
@@ -28,7 +29,7 @@ pub fn Number.parse(text: Str) -> Number? {
 }
 
 // The number times 10^places, where `places` is at least its own.
-pub spec fn Number.shifted(self, places: Int) -> Int {
+spec fn Number.shifted(self, places: Int) -> Int {
   @units.value() * big.power(10, places - @places)
 }
 
@@ -43,8 +44,6 @@ fn Number.units_at(self, places: Size) -> Integer {
 pub fn Number.negated(self) -> Number { Number { units: @units.neg(), places: @places } }
 
 pub fn Number.plus(self, other: Number) -> Number {
-  claim result.places == max(@places, other.places)
-  claim result.units.value() == @shifted(result.places) + other.shifted(result.places)
   claim result.amount() == @amount().plus(other.amount())
 
   places = max(@places, other.places)
@@ -115,9 +114,6 @@ pub fn Number.is_count(self) -> Bool {
 
 // Turns a stored integer into a measurement.
 pub fn measure(stored: Integer, scale: Number, offset: Number) -> Number {
-  claim result.places == max(scale.places, offset.places)
-  claim result.units.value()
-    == stored.value() * scale.shifted(result.places) + offset.shifted(result.places)
   claim result.amount()
     == Amount { units: stored.value() }.times(scale.amount()).plus(offset.amount())
 
