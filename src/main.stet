@@ -50,70 +50,34 @@ fn load_layout(file: cli.File) -> Layout? {
   }
 }
 
+// How messages are printed: as text by `decode`, or in these columns by `table`.
+type Format = text | csv(Columns)
+
 spec fn has_met_damage(checked: Layout) -> Bool {
   any Reporter.read_line(_, _, line) returned _ { output.is_damaged(checked.items, line) }
 }
 
-// No damage is among this function's failures, so none can stop it.
-fn decode_file(checked: Layout, file: cli.FileOrDash) -> Outcome fails io.Error {
-  // It starts at the top of the named file, and decodes by the given layout.
-  claim before io.reader_or_stdin(path) { identical(path, file.path()) }
-  claim before io.Reader.each_line(reader, _, _) {
-    any io.reader_or_stdin returned opened { identical(reader, opened) }
-  }
-
-  claim before Reporter.report_line(_, used, _) { used.items == checked.items }
-
-  // It gets to the end of the file, and prints each line's report before it goes on to the next.
-  claim if succeeds { io.Reader.each_line returned _ }
-  claim before Stdout.write(data) {
-    last Reporter.report_line returned text and data == text.bytes
-  }
-
-  claim before Reporter.report_line(_, _, _) {
-    Stdout.write.calls.size == Reporter.report_line.calls.size
-  }
-
-  claim if succeeds { Stdout.write.calls.size == Reporter.report_line.calls.size }
-
-  // It prints nothing else on standard output.
-  claim never uses Console except [io.with_stdout]
-
-  // The outcome says whether any line was damaged.
-  claim if succeeds {
-    result == if has_met_damage(checked) { :damaged } else { :success }
-  }
-
-  var reporter = Reporter.new()
-  io.with_stdout(print => {
-    input = io.reader_or_stdin(file.path())
-    input.each_line(line => {
-      // No line is skipped, changed or reported twice.
-      claim Reporter.report_line.calls.size == 1
-      claim before Reporter.report_line(_, _, reported) { reported == line }
-
-      print(reporter.report_line(checked, line))
-    })
-  })
-
-  // This holds after each line too, but a closure with claims can't state an invariant.
-  prove (reporter.damaged > 0) == has_met_damage(checked)
-  report_damage(reporter)
+// Whether there's been one write for a table's headings, and one for each report or row so far.
+spec fn is_all_printed(format: Format) -> Bool {
+  Stdout.write.calls.size
+    == Int(format is :csv(_)) + Reporter.report_line.calls.size + Sheet.cells.calls.size
 }
 
-fn tabulate_file(checked: Layout, shown: Columns, file: cli.FileOrDash) -> Outcome fails io.Error {
-  // It reads all of the named file, by the given layout and into the given columns.
+// No damage is among this function's failures, so none can stop it.
+fn decode_file(checked: Layout, format: Format, file: cli.FileOrDash) -> Outcome fails io.Error {
+  // It reads all of the named file, by the given layout and into any given columns.
   claim before io.reader_or_stdin(path) { identical(path, file.path()) }
   claim before io.Reader.each_line(reader, _, _) {
     any io.reader_or_stdin returned opened { identical(reader, opened) }
   }
 
   claim if succeeds { io.Reader.each_line returned _ }
+  claim before Reporter.report_line(_, used, _) { used.items == checked.items }
   claim before Reporter.read_line(_, used, _) { used.items == checked.items }
-  claim before Columns.headings(used) { identical(used, shown) }
-  claim before Sheet.of(used, _) { identical(used, shown) }
+  claim before Columns.headings(used) { format is :csv(shown) and identical(used, shown) }
+  claim before Sheet.of(used, _) { format is :csv(shown) and identical(used, shown) }
 
-  // It prints the headings, then each row as it's made, and nothing else.
+  // A table's first line has the headings, and each later one has the row that was just made.
   claim before csv_line(cells) {
     if Stdout.write.calls.size == 0 {
       last Columns.headings returned headings and cells == headings
@@ -122,9 +86,17 @@ fn tabulate_file(checked: Layout, shown: Columns, file: cli.FileOrDash) -> Outco
     }
   }
 
-  claim before Stdout.write(data) { last csv_line returned text and data == text.bytes }
-  claim before Sheet.cells(_, _) { Stdout.write.calls.size == 1 + Sheet.cells.calls.size }
-  claim if succeeds { Stdout.write.calls.size == 1 + Sheet.cells.calls.size }
+  // It prints each report or row before it makes the next, and nothing else on standard output.
+  claim before Stdout.write(data) {
+    match format {
+      :text => last Reporter.report_line returned text and data == text.bytes
+      :csv(_) => last csv_line returned text and data == text.bytes
+    }
+  }
+
+  claim before Reporter.report_line(_, _, _) { format is :text and is_all_printed(format) }
+  claim before Sheet.cells(_, _) { format is :csv(_) and is_all_printed(format) }
+  claim if succeeds { is_all_printed(format) }
   claim never uses Console except [io.with_stdout]
 
   // The outcome says whether any line was damaged.
@@ -135,11 +107,17 @@ fn tabulate_file(checked: Layout, shown: Columns, file: cli.FileOrDash) -> Outco
   var reporter = Reporter.new()
   io.with_stdout(print => {
     input = io.reader_or_stdin(file.path())
-    print(csv_line(shown.headings()))
+    if format is :csv(shown) { print(csv_line(shown.headings())) }
     input.each_line(line => {
-      // Each line is read once, and each of its message's rows is made once, in order.
+      // No line is skipped, changed or read twice.
       claim Reporter.read_line.calls.size == 1
       claim before Reporter.read_line(_, _, given) { given == line }
+
+      // As text, it's reported once.
+      claim if format is :text { Reporter.report_line.calls.size == 1 }
+      claim before Reporter.report_line(_, _, reported) { reported == line }
+
+      // In a table, each of its message's rows is made once, in order.
       claim before Sheet.of(_, used) {
         last Reporter.read_line returned some(decoded) and identical(used, decoded)
       }
@@ -150,19 +128,28 @@ fn tabulate_file(checked: Layout, shown: Columns, file: cli.FileOrDash) -> Outco
           and made.rows.get(Sheet.cells.calls.size) == row
       }
 
-      claim if succeeds and output.is_message(line) {
+      claim if succeeds and format is :csv(_) and output.is_message(line) {
         last Sheet.of returned made and Sheet.cells.calls.size == made.rows.size
       }
 
-      message = reporter.read_line(checked, line) else return
-      laid_out = Sheet.of(shown, message)
-      for row in laid_out.rows { print(csv_line(laid_out.cells(row))) }
+      match format {
+        :text => print(reporter.report_line(checked, line))
+        :csv(shown) => {
+          message = reporter.read_line(checked, line) else return
+          laid_out = Sheet.of(shown, message)
+          for row in laid_out.rows { print(csv_line(laid_out.cells(row))) }
+        }
+      }
     })
   })
 
-  // This holds after each line too, but a closure with claims can't state an invariant.
+  // These hold after each line too, but a closure with claims can't state an invariant.
+  prove is_all_printed(format)
   prove (reporter.damaged > 0) == has_met_damage(checked)
-  report_damage(reporter)
+  if reporter.damaged == 0 { return :success }
+
+  Log.line("buoy: damaged messages: {reporter.damaged} of {reporter.messages}")
+  :damaged
 }
 
 fn csv_line(cells: [Text]) -> Text {
@@ -173,13 +160,6 @@ fn csv_line(cells: [Text]) -> Text {
   line
 }
 
-fn report_damage(reporter: Reporter) -> Outcome {
-  if reporter.damaged == 0 { return :success }
-
-  Log.line("buoy: damaged messages: {reporter.damaged} of {reporter.messages}")
-  :damaged
-}
-
 fn report_no_such_group(unknown: NoSuchGroup) {
   known = if unknown.known.is_empty() { "no groups" } else { unknown.known.join(", ") }
   Log.line(
@@ -188,27 +168,36 @@ fn report_no_such_group(unknown: NoSuchGroup) {
 }
 
 fn run(command: Command) -> Outcome {
-  claim before decode_file(_, _) { layout.load returned _ and layout.load never failed }
+  claim before decode_file(_, _, _) { layout.load returned _ and layout.load never failed }
   claim if succeeds { (result is :rejected) == (layout.load failed _) }
 
-  // Every command checks its layout. If that passes, `decode` decodes its file by it.
+  // Every command checks its layout.
   claim if succeeds { layout.load called }
   claim before load_layout(file) {
     command is :check(named) | :decode(named, _) | :table(named, _, _) and identical(file, named)
   }
 
-  claim before decode_file(used, file) {
+  // If that passes, `decode` and `table` decode their file by it, each in its own format.
+  claim before decode_file(used, _, file) {
     last layout.load returned loaded
       and used.items == loaded.items
-      and command is :decode(_, named)
+      and command is :decode(_, named) | :table(_, named, _)
       and identical(file, named)
+  }
+
+  claim before decode_file(_, format, _) {
+    match format {
+      :text => command is :decode(_, _)
+      :csv(shown) =>
+        command is :table(_, _, _) and last Columns.of returned found and identical(shown, found)
+    }
   }
 
   claim if succeeds and command is :decode(_, _) and result is not :rejected {
     last decode_file returned outcome and result == outcome
   }
 
-  // `table` tabulates its file by it too, unless there's no such group. Then it prints nothing.
+  // `table` first finds its group's columns, and prints nothing if there's no such group.
   claim before Columns.of(items, group) {
     last layout.load returned loaded
       and items == loaded.items
@@ -216,20 +205,11 @@ fn run(command: Command) -> Outcome {
       and group == options.group
   }
 
-  claim before tabulate_file(used, shown, file) {
-    last layout.load returned loaded
-      and used.items == loaded.items
-      and last Columns.of returned found
-      and identical(shown, found)
-      and command is :table(_, named, _)
-      and identical(file, named)
-  }
-
   claim if succeeds and command is :table(_, _, _) and result is not :rejected {
     if Columns.of failed _ {
       result is :misused and Stdout.write never called
     } else {
-      last tabulate_file returned outcome and result == outcome
+      last decode_file returned outcome and result == outcome
     }
   }
 
@@ -241,7 +221,7 @@ fn run(command: Command) -> Outcome {
     }
     :decode(layout_file, messages_file) => {
       checked = load_layout(layout_file) else return :rejected
-      decode_file(checked, messages_file)
+      decode_file(checked, :text, messages_file)
     }
     :table(layout_file, messages_file, options) => {
       checked = load_layout(layout_file) else return :rejected
@@ -250,7 +230,7 @@ fn run(command: Command) -> Outcome {
         return :misused
       }
 
-      tabulate_file(checked, shown, messages_file)
+      decode_file(checked, :csv(shown), messages_file)
     }
   }
 }
