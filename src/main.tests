@@ -9,6 +9,11 @@ fn with_layout(source: Str, scene: fn()) {
   scenarios.run(main, autostart: false, files: [("layout", source)], scene)
 }
 
+// The result of a run that prints `stdout`, and finds some of its messages damaged.
+fn damaged_run(stdout: Str, damaged: Int, of: Int) -> CommandResult {
+  CommandResult { exit_code: 1, stdout, stderr: "buoy: damaged messages: {damaged} of {of}\n" }
+}
+
 test "check accepts a valid layout" with scenarios {
   with_layout("id: unsigned 8\n", () => {
     expect run_command("check layout") == CommandResult { stdout: "the layout is valid\n" }
@@ -103,7 +108,7 @@ test "damaged messages are reported, and the others still decode" with scenarios
     """
   with_layout(two_fields, () => {
     expect run_command("decode layout -", input: "10\n1001\n100\n10é\n2800\n")
-      == CommandResult { exit_code: 1, stdout, stderr: "buoy: damaged messages: 3 of 5\n" }
+      == damaged_run(stdout, damaged: 3, of: 5)
   })
 }
 
@@ -127,8 +132,7 @@ test "hex without its leading zeros is damaged" with scenarios {
 
     """
   with_layout(two_bytes, () => {
-    expect run_command("decode layout -", input: input)
-      == CommandResult { exit_code: 1, stdout, stderr: "buoy: damaged messages: 6 of 8\n" }
+    expect run_command("decode layout -", input: input) == damaged_run(stdout, damaged: 6, of: 8)
   })
 }
 
@@ -159,7 +163,7 @@ test "a mark that isn't at the very start of a line is damage, except in a comme
     """
   with_layout(two_bytes, () => {
     expect run_command("decode layout -", input: "# \u{feff}0102\n{line}\n")
-      == CommandResult { exit_code: 1, stdout, stderr: "buoy: damaged messages: 1 of 1\n" }
+      == damaged_run(stdout, damaged: 1, of: 1)
   })
 }
 
@@ -196,18 +200,15 @@ test "table ignores marks and CRs at the edges of a line, and nowhere else" with
 
     """
   with_layout(two_bytes, () => {
-    expect run_command("table layout -", input: input)
-      == CommandResult { exit_code: 1, stdout, stderr: "buoy: damaged messages: 5 of 6\n" }
+    expect run_command("table layout -", input: input) == damaged_run(stdout, damaged: 5, of: 6)
   })
 }
 
 test "a comment doesn't swallow the messages after a lone CR" with scenarios {
+  stdout = "message 1 (line 1): damaged: it has a line break that isn't LF or CR LF\n"
   with_layout(two_fields, () => {
-    expect run_command("decode layout -", input: "# from the pier\r1001\r2800\r") == CommandResult {
-      exit_code: 1,
-      stdout: "message 1 (line 1): damaged: it has a line break that isn't LF or CR LF\n",
-      stderr: "buoy: damaged messages: 1 of 1\n",
-    }
+    expect run_command("decode layout -", input: "# from the pier\r1001\r2800\r")
+      == damaged_run(stdout, damaged: 1, of: 1)
   })
 }
 
@@ -227,12 +228,10 @@ test "no message or field is lost without a word, whatever ends the line before"
   ending = each("#", " # 5 °C ", "") + each_other_break()
   (message, field) = each(("", ""), ("2800", "b: signed 4"))
   rest = each("", " # last\r\n")
+  stdout = "message 1 (line 2): damaged: it has a line break that isn't LF or CR LF\n"
   with_layout(two_fields, () => {
-    expect run_command("decode layout -", input: "\n{message}{ending}1001{rest}") == CommandResult {
-      exit_code: 1,
-      stdout: "message 1 (line 2): damaged: it has a line break that isn't LF or CR LF\n",
-      stderr: "buoy: damaged messages: 1 of 1\n",
-    }
+    expect run_command("decode layout -", input: "\n{message}{ending}1001{rest}")
+      == damaged_run(stdout, damaged: 1, of: 1)
 
     write_file("layout", "a: signed 4\n{field}{ending}c: signed 4{rest}")
     stderr = "layout:2: this line has a line break that isn't LF or CR LF\n"
@@ -267,30 +266,44 @@ fn arrival(edit rng: random.Rng, message: made_up.Message, fate: Fate) -> (Text,
   }
 }
 
-test "whole and damaged messages can come in any order" (seed: u64, fates: Fates) with scenarios {
-  var rng = random.new(seed), input = "", stdout = "", messages = 0, damaged = 0
-  design = Design.random(edit rng)
+// A message that should be reported. `intact` is none if it's damaged.
+data Report { number: Int, line: Int, status: Text, intact: made_up.Message? }
+
+data MessageFile { text: Text = "", reports: List<Report> = [] }
+
+// Makes up a line for each fate.
+fn MessageFile.random(edit rng: random.Rng, design: Design, fates: [Fate]) -> MessageFile {
+  var file = MessageFile {}
   for at, fate in fates {
     message = design.random_message(edit rng)
-    (line, status) = arrival(edit rng, message, fate)
-    input.add("{line}\n")
-    if status is some(text) {
-      messages += 1
-      stdout.add("message {messages} (line {at + 1}): {text}\n")
-    }
-
-    if fate is :whole | :padded { stdout.add(message.readings) }
-    if fate is :cut | :garbled { damaged += 1 }
+    (line, reported) = arrival(edit rng, message, fate)
+    file.text.add("{line}\n")
+    status = reported else continue
+    intact = if fate is :whole | :padded { message } else { none }
+    file.reports.push(Report { number: file.reports.size + 1, line: at + 1, status, intact })
   }
 
-  stderr = "buoy: damaged messages: {damaged} of {messages}\n"
+  file
+}
+
+test "whole and damaged messages can come in any order" (seed: u64, fates: Fates) with scenarios {
+  var rng = random.new(seed), stdout = ""
+  design = Design.random(edit rng)
+  file = MessageFile.random(edit rng, design, fates)
+  for entry in file.reports {
+    stdout.add("message {entry.number} (line {entry.line}): {entry.status}\n")
+    if entry.intact is some(message) { stdout.add(message.readings) }
+  }
+
+  damaged = file.reports.count(entry => entry.intact is none)
+  expected = if damaged == 0 {
+    CommandResult { stdout }
+  } else {
+    damaged_run(stdout, damaged, of: file.reports.size)
+  }
+
   with_layout(design.source(), () => {
-    expect run_command("decode layout -", input: input)
-      == if damaged == 0 {
-        CommandResult { stdout }
-      } else {
-        CommandResult { exit_code: 1, stdout, stderr }
-      }
+    expect run_command("decode layout -", input: file.text) == expected
   })
 }
 
@@ -314,7 +327,7 @@ test "an impossible length or a division by zero damages just that message" with
     """
   with_layout("n: signed 4\nrepeat g[1 div n] \{ x: unsigned 4 }\n", () => {
     expect run_command("decode layout -", input: "f7\n07\n17\n")
-      == CommandResult { exit_code: 1, stdout, stderr: "buoy: damaged messages: 2 of 3\n" }
+      == damaged_run(stdout, damaged: 2, of: 3)
   })
 }
 
@@ -373,8 +386,7 @@ test "the README's example decodes as it shows" with scenarios {
     """
   with_layout(drifter_layout.utf8_lossy(), () => {
     write_file("messages", drifter_messages)
-    expect run_command("decode layout messages")
-      == CommandResult { exit_code: 1, stdout, stderr: "buoy: damaged messages: 1 of 3\n" }
+    expect run_command("decode layout messages") == damaged_run(stdout, damaged: 1, of: 3)
   })
 }
 
@@ -390,7 +402,7 @@ test "the README's table is as it shows" with scenarios {
   with_layout(drifter_layout.utf8_lossy(), () => {
     write_file("messages", drifter_messages)
     expect run_command("table layout messages --group profile")
-      == CommandResult { exit_code: 1, stdout, stderr: "buoy: damaged messages: 1 of 3\n" }
+      == damaged_run(stdout, damaged: 1, of: 3)
   })
 }
 
@@ -417,8 +429,7 @@ test "table gives each message a row" with scenarios {
     """
   with_layout(profile_layout, () => {
     write_file("messages", profile_messages)
-    expect run_command("table layout messages")
-      == CommandResult { exit_code: 1, stdout, stderr: "buoy: damaged messages: 1 of 3\n" }
+    expect run_command("table layout messages") == damaged_run(stdout, damaged: 1, of: 3)
   })
 }
 
@@ -433,7 +444,7 @@ test "table gives each round of the group a row" with scenarios {
     """
   with_layout(profile_layout, () => {
     expect run_command("table layout - --group profile", input: profile_messages)
-      == CommandResult { exit_code: 1, stdout, stderr: "buoy: damaged messages: 1 of 3\n" }
+      == damaged_run(stdout, damaged: 1, of: 3)
   })
 }
 
@@ -466,7 +477,7 @@ test "a table of an inner group shows the groups around it" with scenarios {
   with_layout(casts_layout, () => {
     write_file("messages", casts_messages)
     expect run_command("table layout messages --group cast.level")
-      == CommandResult { exit_code: 1, stdout, stderr: "buoy: damaged messages: 1 of 3\n" }
+      == damaged_run(stdout, damaged: 1, of: 3)
   })
 }
 
@@ -483,7 +494,7 @@ test "a table of an outer group leaves out the groups inside it" with scenarios 
   with_layout(casts_layout, () => {
     write_file("messages", casts_messages)
     expect run_command("table layout messages --group cast")
-      == CommandResult { exit_code: 1, stdout, stderr: "buoy: damaged messages: 1 of 3\n" }
+      == damaged_run(stdout, damaged: 1, of: 3)
   })
 }
 
@@ -596,7 +607,7 @@ test "decode prints no line for a missing field" with scenarios {
     """
   with_layout(sensors_layout, () => {
     expect run_command("decode layout -", input: sensors_messages)
-      == CommandResult { exit_code: 1, stdout, stderr: "buoy: damaged messages: 1 of 5\n" }
+      == damaged_run(stdout, damaged: 1, of: 5)
   })
 }
 
@@ -612,7 +623,7 @@ test "a missing field keeps its column, and its cell is empty" with scenarios {
     """
   with_layout(sensors_layout, () => {
     expect run_command("table layout -", input: sensors_messages)
-      == CommandResult { exit_code: 1, stdout, stderr: "buoy: damaged messages: 1 of 5\n" }
+      == damaged_run(stdout, damaged: 1, of: 5)
   })
 }
 
@@ -674,17 +685,14 @@ test "a table of any group holds just what the buoy sent" (seed: u64, fates: Fat
 
   group = try rng.choice(table_model.groups(design))
   headings = table_model.headings(design, group)
-  var input = "", stdout = table_model.line(headings), messages = 0
-  for at, fate in fates {
-    message = design.random_message(edit rng)
-    (line, status) = arrival(edit rng, message, fate)
-    input.add("{line}\n")
+  file = MessageFile.random(edit rng, design, fates)
+  var stdout = table_model.line(headings)
+  for entry in file.reports {
     var first = Map<Text, Text>()
-    first["message status"] = status else continue
-    messages += 1
-    first["message number"] = "{messages}"
-    first["line number"] = "{at + 1}"
-    sent = if fate is :cut | :garbled { made_up.Sent {} } else { message.sent }
+    first["message number"] = "{entry.number}"
+    first["line number"] = "{entry.line}"
+    first["message status"] = entry.status
+    sent = entry.intact?.sent else made_up.Sent {}
     for row in table_model.rows(sent, "", group, first) {
       stdout.add(table_model.line(headings.map(heading => row.get(heading) else "")))
     }
@@ -692,8 +700,8 @@ test "a table of any group holds just what the buoy sent" (seed: u64, fates: Fat
 
   option = if group == "" { "" } else { " --group {group}" }
   with_layout(design.source(), () => {
-    decoded = run_command("decode layout -", input: input)
-    expect run_command("table layout -{option}", input: input)
+    decoded = run_command("decode layout -", input: file.text)
+    expect run_command("table layout -{option}", input: file.text)
       == CommandResult { ..decoded, stdout }
   })
 }

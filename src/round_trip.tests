@@ -22,37 +22,32 @@ test "what a buoy packs comes back exactly, and is damaged if it's cut anywhere"
   expect reporter.damaged == hex.size - 1
 }
 
-test "every kind of field is often a condition and a count, and its messages come back" {
-  var rng = random.new(1), conditions = List<Feature>(), counts = List<Feature>()
+// Packs a message into each of 400 designs, expects every one to come back, and returns them.
+fn round_trip_many(seed: u64) -> List<made_up.Message> {
+  var rng = random.new(seed), messages = List<made_up.Message>()
   for _ in 0..400 {
     design = Design.random(edit rng)
     message = design.random_message(edit rng)
-    conditions.append(message.condition_features.keys())
-    counts.append(message.count_features.keys())
 
     var reporter = Reporter.new()
     expect reporter.report_line(layout.load(design.source()), message.hex())
       == "message 1 (line 1): ok\n{message.readings}"
+    messages.push(message)
   }
 
+  messages
+}
+
+test "every kind of field is often a condition and a count, and its messages come back" {
+  messages = round_trip_many(seed: 1)
   for feature in Feature.all {
-    expect conditions.count(used => used == feature) >= 10
-    expect counts.count(used => used == feature) >= 10
+    expect messages.count(message => message.condition_features.has(feature)) >= 10
+    expect messages.count(message => message.count_features.has(feature)) >= 10
   }
 }
 
 test "fields are often missing, inside groups and outside them, and their messages come back" {
-  var rng = random.new(2), missing = List<Text>()
-  for _ in 0..400 {
-    design = Design.random(edit rng)
-    message = design.random_message(edit rng)
-    missing += message.missing_fields
-
-    var reporter = Reporter.new()
-    expect reporter.report_line(layout.load(design.source()), message.hex())
-      == "message 1 (line 1): ok\n{message.readings}"
-  }
-
+  missing = round_trip_many(seed: 2).flat_map(message => message.missing_fields)
   for depth in 0..=2 { expect missing.count(name => name.count(".") == depth) >= 10 }
 }
 
