@@ -251,7 +251,7 @@ fn run_command_line() -> Outcome {
   run(command)
 }
 
-fn main() -> u8 {
+pub fn main() -> u8 {
   outcome = run_command_line() catch e {
     return io.report(Outcome.io_failed.exit_code, "buoy: {e}")
   }
