@@ -87,10 +87,25 @@ test "a missing value on the use's own line is only blamed if it can lead to the
     `if 1 { n: signed 3 missing 0 } else if n {}`,
   )
   expect problems([cannot_lead]) == ["1: 'n' isn't read on every path to here (see line 1)"]
+  expect problems(["a: unsigned 8", cannot_lead])
+    == ["2: 'n' isn't read on every path to here (see line 2)"]
 
   // Just one of line 3's two uses comes after the missing value.
   expect problems([`if 1 {`, "n: signed 3 missing 0", `if n {} } else if n {}`])
     == ["3: 'n' isn't read on every path to here (see line 2, where it may be missing)"]
+}
+
+test "a missing value inside a group is named with its group" {
+  hint = "see line 3, inside the group 'cast', where it may be missing"
+  expect problems([
+    `repeat cast[2] {`,
+    "deep: unsigned 1",
+    `if deep { n: unsigned 7 missing 127 } else {`,
+    "n: unsigned 3",
+    "}",
+    `repeat level[n] { x: unsigned 8 }`,
+    "}",
+  ]) == ["6: 'n' isn't read on every path to here ({hint})"]
 }
 
 test "the hint about a missing value tells groups apart only by their own names" {

@@ -53,6 +53,27 @@ test "decode prints named readings, from a file or standard input" with scenario
   })
 }
 
+test "a wide, negative field across bytes is scaled exactly" with scenarios {
+  source = """
+    spare 3
+    t: signed 66 scale 0.001 offset -273.15 unit "°C"
+    v: signed 3 scale -0.25 offset 1.5
+    """
+  input = "F00000000000000004\n1FFFFFFFFFFFFFFFFB\n"
+  stdout = """
+    message 1 (line 1): ok
+      t = -36893488147419376.382 °C
+      v = 2.50
+    message 2 (line 2): ok
+      t = -273.151 °C
+      v = 0.75
+
+    """
+  with_layout(source, () => {
+    expect run_command("decode layout -", input: input) == CommandResult { stdout }
+  })
+}
+
 test "damaged messages are reported, and the others still decode" with scenarios {
   stdout = """
     message 1 (line 1): damaged: it ends early: sea needs 12 bits, with 4 left
@@ -93,6 +114,51 @@ test "an impossible length or a division by zero damages just that message" with
   with_layout("n: signed 4\nrepeat g[1 div n] \{ x: unsigned 4 }\n", () => {
     expect run_command("decode layout -", input: "f7\n07\n17\n")
       == damaged_run(stdout, damaged: 2, of: 3)
+  })
+}
+
+test "a scaled count has to come out whole and not negative" with scenarios {
+  source = """
+    n: signed 4 scale 0.5
+    d: unsigned 4
+    if 6 div d > 2 \{ flag: unsigned 8 }
+    repeat g[n] \{ x: signed 4 }
+    """
+  input = "42 01 7F\n13\nE3\n20\n03\n"
+  stdout = """
+    message 1 (line 1): ok
+      n = 2.0
+      d = 2
+      flag = 1
+      g[1].x = 7
+      g[2].x = -1
+    message 2 (line 2): damaged: g can't repeat 0.5 times
+    message 3 (line 3): damaged: g can't repeat -1.0 times
+    message 4 (line 4): damaged: it makes line 3 of the layout divide by zero
+    message 5 (line 5): ok
+      n = 0.0
+      d = 3
+
+    """
+  with_layout(source, () => {
+    expect run_command("decode layout -", input: input) == damaged_run(stdout, damaged: 3, of: 5)
+  })
+}
+
+test "a count that's read in every branch is accepted" with scenarios {
+  source = """
+    mode: unsigned 2
+    if mode == 0 \{
+      n: unsigned 2
+    } else if mode == 1 \{
+      n: unsigned 6
+    } else \{
+      n: unsigned 4 offset 1
+    }
+    repeat g[n] \{ x: signed 8 }
+    """
+  with_layout(source, () => {
+    expect run_command("check layout") == CommandResult { stdout: "the layout is valid\n" }
   })
 }
 

@@ -53,6 +53,12 @@ test "a missing value comes last, and at most once" {
   expect mistake("spare 8 missing 1") == "1: expected the end of the line, but found 'missing'"
 }
 
+test "an option that's misplaced before a missing value isn't blamed on that value" {
+  in_order = "a: unsigned 8 scale 2 offset 1 missing 0\n"
+  expect mistake(in_order + "b: unsigned 8 offset 1 scale 2 missing 0\n")
+    == "2: scale, offset and unit have to come in that order, and at most once each"
+}
+
 test "a missing value is a whole decimal number" {
   expect mistake("a: signed 8 missing {each("2.5", "2.0", "-0.0")}")
     == "1: 'missing' takes the stored integer, with no decimal point"

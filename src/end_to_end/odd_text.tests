@@ -26,6 +26,25 @@ test "hex without its leading zeros is damaged" with scenarios {
   })
 }
 
+test "a line with several faults is reported for the first" with scenarios {
+  input = "0 1z\r2\n0 1z\n0 12\n0 1\n01\n# note\u{2028}0102\n\t \n\u{feff}01\t02 # z 1\r\r\n"
+  stdout = """
+    message 1 (line 1): damaged: it has a line break that isn't LF or CR LF
+    message 2 (line 2): damaged: it has a character that isn't a hex digit
+    message 3 (line 3): damaged: it has an odd number of hex digits
+    message 4 (line 4): damaged: it has a space inside a byte
+    message 5 (line 5): damaged: it ends early: b needs 8 bits, with 0 left
+    message 6 (line 6): damaged: it has a line break that isn't LF or CR LF
+    message 7 (line 8): ok
+      a = 1
+      b = 2
+
+    """
+  with_layout(two_bytes, () => {
+    expect run_command("decode layout -", input: input) == damaged_run(stdout, damaged: 6, of: 7)
+  })
+}
+
 test "files that start with byte-order marks can be joined" with scenarios {
   input = "\u{feff}0102\n\u{feff}0304\n\u{feff}# day 3\n\u{feff}\n\u{feff}\u{feff} 05 06\n"
   stdout = """
