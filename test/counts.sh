@@ -1,18 +1,61 @@
 #!/bin/sh
-# Runs the built program, $PROGRAM, on counts that are millions of bits wide.
+# Runs the built program, $PROGRAM, on messages with huge counts.
 set -eu
+. "$(dirname "$0")/helpers.sh"
+
+# Counts of 4,096 bits, three deep. In the first message the rounds read nothing, and in the second
+# they use up 400,000 bits. The third is whole.
+cat > layout <<'END'
+on: unsigned 8
+n: unsigned 4096
+repeat a[n] { repeat b[n] { repeat c[n * n] { if on { spare 1 } } } }
+last: unsigned 8
+END
+awk 'function put(text, count) { while (count-- > 0) printf "%s", text }
+BEGIN {
+  put("00", 1); put("ff", 512); print "07"
+  put("01", 1); put("ff", 512); put("00", 50000); print ""
+  put("01", 1); put("00", 512); print "09"
+}' > messages
+expect_exit 1 timeout 60 "$PROGRAM" decode layout messages
+cat > expected <<'END'
+message 1 (line 1): ok
+  last = 7
+message 2 (line 2): damaged: it ends early: a[1].b[1].c[400001].spare needs 1 bit, with 0 left
+message 3 (line 3): ok
+  last = 9
+END
+grep -e '^message' -e last out | cmp expected -
+
+# A table of groups with huge counts, whose rounds read nothing.
+printf 'n: unsigned 64\nrepeat a[n] { repeat b[n * n] { if n == 0 { x: signed 8 } } }\n' > layout
+echo ffffffffffffffff | timeout 60 "$PROGRAM" table layout - --group a.b > out
+expect_last_line '1,1,ok,18446744073709551615,,,'
+
+# A huge count of rounds that are all missing ends with the message's bits. The second message has
+# 400,000 rounds, and only its last has a reading.
+printf 'n: unsigned 64\nrepeat g[n] { x: signed 2 missing -1 }\n' > layout
+awk 'function put(text, count) { while (count-- > 0) printf "%s", text }
+BEGIN {
+  put("ff", 100008); print ""
+  printf "00000000%08x", 400000; put("ff", 99999); print "fd"
+}' > messages
+cat > expected <<'END'
+message number,line number,message status,n,g round,g.x
+1,1,"damaged: it ends early: g[400001].x needs 2 bits, with 0 left",,,
+2,2,ok,400000,400000,1
+END
+expect_exit 1 timeout 60 "$PROGRAM" table layout messages --group g
+cmp expected out
 
 # Decodes "messages" by "layout", and expects it to take under $1 seconds and end early at $2.
 expect_early_end() {
-  code=0
-  timeout "$1" "$PROGRAM" decode layout messages > out 2> err || code=$?
-  expected="message 1 (line 1): damaged: it ends early: $2 needs 1 bit, with 0 left"
-  if [ "$code" != 1 ] || [ "$(cat out)" != "$expected" ]; then
-    echo "expected '$expected', but got '$(cat out)' and exit code $code, from: $(cat layout)"
-    exit 1
-  fi
+  echo "trying: $(cat layout)"
+  expect_exit 1 timeout "$1" "$PROGRAM" decode layout messages
+  expect_exactly out "message 1 (line 1): damaged: it ends early: $2 needs 1 bit, with 0 left"
 }
 
+# The rest have counts that are millions of bits wide.
 awk 'BEGIN { for (i = 0; i < 1000000; i++) printf "ff"; print "" }' > messages
 
 # Nearly all of this one's 5 seconds go into reading the count.
