@@ -4,12 +4,7 @@ import ./line_breaks
 import ./output
 
 // Why a line doesn't give bytes. A line with several faults is reported for the first of them.
-pub table LineFault | reason: Str {
-  stray_break       | "it has a line break that isn't LF or CR LF"
-  not_a_digit       | "it has a character that isn't a hex digit"
-  half_a_byte       | "it has an odd number of hex digits"
-  split_byte        | "it has a space inside a byte"
-}
+pub type LineFault = stray_break | not_a_digit | half_a_byte | split_byte
 
 fn is_blank(byte: u8) -> Bool { byte is ' ' | '\t' }
 

@@ -9,15 +9,15 @@ pub fn Hints.of(items: [Item], unread_uses: Set<Name>) -> Hints {
   declarations.add_block(items, none)
 
   var search = MissingSearch { declarations, unread_uses }
-  search.visit_block(items, none)
+  search.visit_block(items)
   blamed_lines = take search.blamed_lines
   Hints { declarations, blamed_lines }
 }
 
 pub fn Hints.explain(self, use: Name) -> Text {
   places = @declarations.by_name.get(use.text) else return "no field is named '{use.text}'"
-  nearest =
-    @declarations.nearest(use) else return "'{use.text}' isn't read until line {places[0].line}"
+  nearest = up_to_line(places, use.line).last()
+    else return "'{use.text}' isn't read until line {places[0].line}"
   inside = if nearest.group is some(group) { ", inside the group '{group}'" } else { "" }
 
   // If several branches read the name, the one where it may be missing needn't be the nearest.
@@ -29,17 +29,27 @@ pub fn Hints.explain(self, use: Name) -> Text {
   "'{use.text}' isn't read on every path to here (see line {hint})"
 }
 
-// Where the fields of each name are declared, in the order of the lines.
-type Declarations { by_name: Map<Text, List<Place>> = Map() }
+// Where the fields of each name are declared, in the order of the layout's text.
+type Declarations { by_name: Map<Str, List<Place>> = Map(), count: Int = 0 }
 
-// `group` is the innermost group's own name, without those of the groups around it.
-type Place { line: Int, group: Text? }
+type Place {
+  index: Int,  // how many fields, of any name, come before it in the text
+  line: Int,
+  group: Str?,  // the innermost group's own name, without those around it
+  may_be_missing: Bool,
+}
 
 fn Declarations.add_block(edit self, items: [Item], group: Str?) {
+  from items, group
+
   for item in items {
     match item {
-      :field(field) =>
-        @by_name.get_or_insert(field.name.text, []).push(Place { line: field.name.line, group })
+      :field(field) => {
+        may_be_missing = field.missing is not none
+        place = Place { index: @count, line: field.name.line, group, may_be_missing }
+        @by_name.get_or_insert(field.name.text, []).push(place)
+        @count += 1
+      }
       :spare(_) => {}
       :choice(choice) => {
         @add_block(choice.then, group)
@@ -50,53 +60,44 @@ fn Declarations.add_block(edit self, items: [Item], group: Str?) {
   }
 }
 
-// The last field of this name that's on the use's line or above it, in any branch.
-fn Declarations.nearest(self, use: Name) -> read Place? {
-  places = try @by_name.get(use.text)
-  places[..places.partition_point(place => place.line <= use.line)].last()
+// The places on this line or above it, in any branch. The last of them counts as the nearest.
+fn up_to_line(places: [Place], line: Int) -> [Place] {
+  places[..places.partition_point(place => place.line <= line)]
 }
 
-// Goes through a layout from the top, and finds the `missing` to blame for each unread use. That's
-// the last one on a path to the use, among the fields with the name and the group of its nearest.
+// Goes through a layout in the order of its text, and finds the line of the `missing` to blame for
+// each unread use, if there is one.
 type MissingSearch {
   declarations: read Declarations,
   unread_uses: read Set<Name>,
-  suspects: List<Suspect> = [],
-  suspect_indexes: Map<(Text, Text?), List<Int>> = Map(),  // by the field's name and group
+  leads_here: List<Bool> = [],  // for each field so far, whether a path goes from it to here
   blamed_lines: Map<Name, Int> = Map(),
 }
 
-// A field with `missing` that the search has passed. It's on a path to where the search is now,
-// unless they're in opposite branches of an `if`.
-type Suspect { line: Int, is_on_path: Bool = true }
-
-fn MissingSearch.visit_block(edit self, items: [Item], group: Str?) {
+fn MissingSearch.visit_block(edit self, items: [Item]) {
   for item in items {
     match item {
-      :field(field) if field.missing is not none => {
-        @suspect_indexes.get_or_insert((field.name.text, group), []).push(@suspects.size)
-        @suspects.push(Suspect { line: field.name.line })
-      }
-      :field(_) | :spare(_) => {}
-      :choice(choice) => @visit_choice(choice, group)
-      :group(inner) => {
-        @visit_uses(inner.length)
-        @visit_block(inner.body, inner.name.text)
+      :field(_) => @leads_here.push(true)
+      :spare(_) => {}
+      :choice(choice) => @visit_choice(choice)
+      :group(group) => {
+        @visit_uses(group.length)
+        @visit_block(group.body)
       }
     }
   }
 }
 
-fn MissingSearch.visit_choice(edit self, choice: Choice, group: Str?) {
+fn MissingSearch.visit_choice(edit self, choice: Choice) {
   @visit_uses(choice.condition)
-  start = @suspects.size
-  @visit_block(choice.then, group)
-  end = @suspects.size
+  start = @leads_here.size
+  @visit_block(choice.then)
+  end = @leads_here.size
 
   // No path goes from the first branch into the second, but both lead to what follows the `if`.
-  for edit suspect in @suspects[start..end] { suspect.is_on_path = false }
-  @visit_block(choice.otherwise, group)
-  for edit suspect in @suspects[start..end] { suspect.is_on_path = true }
+  @leads_here[start..end].fill(false)
+  @visit_block(choice.otherwise)
+  @leads_here[start..end].fill(true)
 }
 
 fn MissingSearch.visit_uses(edit self, expression: Expression) {
@@ -109,9 +110,14 @@ fn MissingSearch.visit_uses(edit self, expression: Expression) {
   }
 }
 
+// Finds the last `missing` that leads here, among this name's fields in the nearest one's group.
 fn MissingSearch.line_to_blame(self, use: Name) -> Int? {
-  nearest = try @declarations.nearest(use)
-  indexes = try @suspect_indexes.get((use.text, nearest.group))
-  last = try indexes.last_where(index => @suspects[index].is_on_path)
-  @suspects[last].line
+  places = up_to_line(try @declarations.by_name.get(use.text), use.line)
+  nearest = try places.last()
+  blamed = try places.last_where(
+    place => place.may_be_missing
+      and place.group == nearest.group
+      and @leads_here.get(place.index) == true
+  )
+  blamed.line
 }

@@ -71,7 +71,7 @@ pub fn Reporter.read_line(edit self, layout: Layout, line: [u8]) -> Message? {
 fn judge_line(layout: Layout, line: [u8]) -> Verdict? {
   decoded = decoder.decode(layout, try hex_line.parse(line)) catch failure {
     reason = match failure {
-      LineFault(fault) => fault.reason
+      LineFault(fault) => describe_line_fault(fault)
       Damage(damage) => describe_damage(damage)
     }
 
@@ -101,6 +101,13 @@ fn describe_whole(unread_bytes: Int) -> Text {
 
   if unread_bytes <= 0 { return "ok" }
   "ok, with {unread_bytes.with_noun("byte", "bytes")} left unread"
+}
+
+table describe_line_fault(fault: LineFault) -> Text {
+  :stray_break => "it has a line break that isn't LF or CR LF"
+  :not_a_digit => "it has a character that isn't a hex digit"
+  :half_a_byte => "it has an odd number of hex digits"
+  :split_byte  => "it has a space inside a byte"
 }
 
 fn describe_damage(damage: Damage) -> Text {
