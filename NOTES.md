@@ -45,8 +45,6 @@
 - `and` and `or` stop once the answer is known, and comparisons can't be chained.
 - So that the stack can't overflow, a layout's line may have at most 1,000 words and symbols, and
   its items may nest at most 1,000 deep. Each `else if` counts as a level.
-- Readings and reports of damage go to standard output, in the order of the messages. A layout's
-  problems and the number of damaged messages go to standard error.
 - `table` checks the layout, then GROUP, and then opens the messages. If any of those fails, it
   prints no headings. A file that opens but can't be read, such as a folder, fails after them.
 - For an unknown GROUP, each of the layout's groups is listed once, in the order of the layout's text.

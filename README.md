@@ -1,14 +1,17 @@
 # buoy
 
-`buoy` checks a description of an ocean buoy's message, and then uses it to decode a file of
-messages into named readings, as text or as a CSV table.
+An ocean buoy packs its readings into as few bits as it can. Its messages have no names, units or
+separators, so the bits mean nothing until you know where each field lies and how it's scaled. You
+write that down in a short text file, called a *layout*. The `buoy` command checks the layout, and
+then uses it to decode a file of messages into named readings, as text or as a CSV table.
+
+## Decoding a file
+From the top of this project, build the command and decode the example's messages:
 
     stet build -o tmp/buoy
-    tmp/buoy check examples/drifter.layout
     tmp/buoy decode examples/drifter.layout examples/drifter.hex
-    tmp/buoy table examples/drifter.layout examples/drifter.hex --group profile
 
-That layout is:
+The first file is the layout:
 
     # A drifting buoy, with an optional wind sensor and a chain of thermistors.
     station:  unsigned 12
@@ -27,7 +30,14 @@ That layout is:
       temperature: signed 13 scale 0.01 unit "°C"
     }
 
-And `decode` prints:
+The second has three messages, in hex:
+
+    # One message on each line. The second was cut short.
+    7f9cf4757218a00fd5064023
+    7f9cf4757218a00fd506
+    7fa259598000
+
+`decode` prints each message's readings, or why it's damaged, in order on standard output:
 
     message 1 (line 2): ok
       station = 2041
@@ -47,6 +57,13 @@ And `decode` prints:
       pressure = 1013.2 hPa
       has_wind = 0
       levels = 0
+
+Since one message is damaged, this example exits with 1, and prints a count on standard error:
+
+    buoy: damaged messages: 1 of 3
+
+To check a layout without decoding anything, run `tmp/buoy check examples/drifter.layout`, which
+prints `the layout is valid`. If a layout is rejected, its problems go to standard error.
 
 | Exit code | Meaning |
 |-|-|
@@ -80,7 +97,11 @@ Some losses can't be told from a good file:
 
 ## Tables
 `buoy table LAYOUT MESSAGES [--group GROUP]` prints CSV. It checks the layout, reads the messages,
-counts damage and exits as `decode` does. With `--group profile`, the example above gives:
+counts damage and exits as `decode` does. For the example above, run:
+
+    tmp/buoy table examples/drifter.layout examples/drifter.hex --group profile
+
+That prints:
 
     message number,line number,message status,station,latitude (deg),pressure (hPa),has_wind,wind_speed (m/s),levels,profile round,profile.depth (m),profile.temperature (°C)
     1,2,ok,2041,-62.37,987.2,1,12.25,2,1,0.5,-1.72
@@ -166,79 +187,75 @@ Since it may not be read, **a field that has `missing` can't be used in a condit
 That gets the layout rejected, as a field from just one branch does.
 
 ## What's proved, and what's tested
-**Proved of checking and decoding, for every parsed layout and every message:**
-- A layout is rejected, and nothing is decoded, if a length or a condition uses a field that isn't
-  read on every path to it. A field that has `missing` never counts as read. The line of every such
-  use is among the problems found. The only other reasons to reject a layout that parses are that
-  it's empty, or that a name was found to clash.
+What's proved holds for every parsed layout and every message. `stet prove --thorough` checks the
+proofs, and `stet test --thorough --scripts` runs the tests. Many tests generate layouts and messages,
+and compare the results with models that share no code with the program or its proofs.
+
+### A bad layout is caught before any decoding
+**Proved:** If a length or a condition uses a field that isn't read on every path to it, or that has
+`missing`, the layout is rejected and every such line is found. A layout that parses is otherwise
+only rejected if it's empty, or if a name was found to clash.
+
+**Only tested:** The proofs don't show that a layout's text was understood, or that all of it was. Of
+parsing, they only cover turning digits into a number, and telling whether a field's bits can hold an
+integer. The wording, order and printing of problems are only tested. So is finding names that clash,
+and if that missed one, a field could stand in for another in a length, a condition or a cell, even
+for one that's missing.
+
+### The readings are right
+**Proved:**
 - A message's readings are the layout's fields in order, from the branch whose condition holds and
-  from as many rounds as each length says. `spare` skips exactly its width. A damaged message is
-  reported with the first fault that's met.
+  from as many rounds as each length says. `spare` skips exactly its width.
 - Each reading is exactly its field's bits, as an unsigned or two's complement integer, times its
-  scale, plus its offset. It's printed with all of its decimal places, and nothing is rounded.
-- A field that holds its missing value gives no reading, to the output or to a length or a
-  condition. With any other stored integer it gives the reading that it would without `missing`.
-  Either way, the next item starts at the same bit, and the field is only damaged if it ends early.
-- A name in a length or a condition always has a value: the latest reading of that name. It's never
-  one from another message or an earlier round. Arithmetic and comparisons are exact.
-- If a good message loses bytes from its end, it never gives different readings. If the layout reads
-  or skips any of the lost bits, it's damaged because it ends early. But a message that loses all of
-  its bytes is a blank line, and isn't reported.
-- What's printed for a message, apart from its number and line number, depends only on the layout
-  and its own line of hex. It's all of its readings, or else why it's damaged and none of them.
-- A message with a space or a tab inside a byte is damaged, and gives no readings.
-- Byte-order marks at the start of a line of messages, and CRs, spaces and tabs at its end, change
-  nothing that's printed.
-- `decode` reads both files to the end. Each line that isn't blank or a comment is reported once, in
-  order, whatever was damaged before it. Nothing else goes to standard output.
-- Decoding a message always ends. Neither that nor wording its report can crash.
+  scale, plus its offset. It's printed with all of its decimal places.
+- A field that holds its missing value takes up its bits, but gives no reading. In every other way,
+  it's read as it would be without `missing`.
+- Lengths and conditions are worked out exactly, from the latest reading of each name. That's never
+  one from another message or an earlier round.
 
-**Proved of `table`, taking its list of columns as given:**
-- It reads both files to the end. It prints the headings, then all of each message's rows before it
+### Damage is reported, and doesn't spread
+**Proved:**
+- `decode` reads both files to the end, reports each line that isn't blank or a comment once and in
+  order, and prints nothing else on standard output.
+- Apart from its two numbers, a report depends only on the layout and its own line. It has all of the
+  readings, or else the first fault and none of them.
+- A good message that loses bytes from its end is damaged if the layout reads or skips any of the lost
+  bits, and otherwise keeps its readings. But one that loses them all is blank, and isn't reported.
+- A space or a tab inside a byte is damage. Byte-order marks at the start of a line, and CRs, spaces
+  and tabs at its end, change nothing that's printed.
+
+**Only tested:** Tests cover the command line, the exit codes, the count of damaged messages, and that
+message and line numbers count up from 1.
+
+### A table shows what `decode` does
+**Proved:**
+- `table` reads both files to the end. It prints the headings, then each message's rows before it
   decodes the next, and nothing else. If the group isn't found, standard output stays empty.
-- Every message has at least one row, and a damaged one has just one, with no readings. Every row
-  has as many cells as there are headings, and starts with the numbers and status that `decode` gives.
-- A field's cell is the reading that `decode` prints for this message with the column's name and
-  unit, in the row's rounds. It's empty if there's none.
-- A round of a chosen group appears in the table exactly when there's a reading within it, and every
-  reading that has a column appears.
-- Working out a message's rows and cells always ends, and can't crash.
+- Every message has a row, and a damaged one has just one, with no readings. Each row has a cell for
+  each heading, and starts with the numbers and status that `decode` gives.
+- A field's cell is the reading that `decode` prints for that message, name, unit and round, or is
+  empty if there's none. Every reading that has a column appears, and a round of a chosen group appears
+  exactly when there's a reading within it.
 
-**Where the proofs stop:**
-- They start from the parsed layout, so they don't show that its text was understood, or that all of
-  it was. Only two steps of parsing are proved: turning digits into a number, and telling whether a
-  field's bits can hold an integer.
-- They find a reading by its name, and the check that no name is declared twice on a path is only
-  tested. If it missed a clash, one field could stand in for another in a length, a condition or a
-  cell, even for one that's missing.
+**Only tested:** The proofs take the columns as given, so only tests cover finding GROUP and choosing,
+naming and ordering the columns. They also check that rows come in order, that none is repeated, and
+that a message or a round with inner rows gets no extra one.
+
+### No message stops the command
+**Proved:** Decoding a message and working out its rows and cells always end. Neither they nor the
+wording of its report can crash.
+
+**Only tested:** Tests show that a huge count ends quickly, even one that's millions of bits wide,
+though arithmetic on it inside a group may be slow (see [Layouts](#layouts)). The limits on a layout's
+nesting and the length of its lines are checked on every run, but only tests show that they keep the
+stack from overflowing.
+
+### Where all of the proofs stop
 - They don't cover time, memory or the stack, a number with over 2^56 decimal places, or a file with
-  2^63 lines. One message's readings are all held in memory until it's known to be whole.
-- They take the lines of the file as Stet's library splits them, and end where the text is handed to
-  that library to print. Its csv package quotes a table's cells. An error in reading or writing ends
-  the command.
-- They compare the code with plain descriptions of what's right, so they'd share a mistake in one:
-  src/meaning.stet for a message, src/amount.stet for arithmetic, src/output.stet for the text,
-  src/tabular.stet for cells, and the top of src/paths.stet and src/stored.stet for paths and bits.
-
-**Checked at run time:** the limits on a layout's nesting and the length of its lines.
-
-**Only tested:**
-- The rest of parsing a layout, including minus signs, precedence, line breaks, line numbers and
-  refusing a wrong `missing N`.
-- The wording, order and printing of a layout's problems.
-- The command line, the exit codes, the count of damaged messages, and that message and line numbers
-  count up from 1 through a file.
-- That a huge count ends quickly, even one that's millions of bits wide. But arithmetic on such a
-  field inside a group is done again in every round, and can be very slow.
-- That a layout within the limits doesn't overflow the stack.
-- For a table: finding GROUP, and which columns there are, with their headings and order. Also that
-  rows come in the order of their rounds, that none is repeated, and that a message or an outer round
-  with inner rows gets no extra row of its own.
-
-The tests compare the layout's checks, and which `missing` a rejection blames, with a model that
-follows each path, and parse generated expressions back to their trees. They also pack values into
-generated layouts, with code that shares nothing with the descriptions above. Those messages are
-decoded whole, with blanks put in, cut short at every digit, and mixed with damaged ones in one file.
-Their conditions and lengths use signed and scaled fields, fields from outer blocks, and fields that
-both branches read. Other fields have a missing value, and often hold it or one next to it. Their
-tables are compared with a model that works from the values that were packed.
+  2^63 lines. A message's readings are all held in memory until it's known to be whole.
+- They trust Stet's library to split a file into lines, quote a table's cells and print. An error in
+  reading or writing ends the command.
+- They compare the code with plain descriptions of what's right, so they'd share a mistake in one.
+  Those are src/meaning.stet for a message, src/amount.stet for arithmetic, src/output.stet for the
+  text, src/tabular.stet for cells, and the tops of src/paths.stet and src/stored.stet for paths and
+  bits.
